@@ -1,0 +1,71 @@
+// Exact fractions, always in their lowest terms.
+import ./whole { Whole }
+
+pub type Fraction { pub readonly numerator: Whole, pub readonly denominator: Whole }
+  claim @denominator.value() > 0
+
+Fraction is Shown {
+  fn text(self) -> Text {
+    if @denominator == Whole(1) { "{@numerator}" } else { "{@numerator}/{@denominator}" }
+  }
+}
+
+pub spec fn Fraction.top(self) -> Int { @numerator.value() }
+pub spec fn Fraction.bottom(self) -> Int { @denominator.value() }
+
+// Whether the fraction's value is `top` divided by `bottom`.
+pub spec fn Fraction.is_ratio(self, top: Int, bottom: Int) -> Bool {
+  @top() * bottom == top * @bottom()
+}
+
+pub fn Fraction.new(numerator: Whole, denominator: Whole) -> Fraction {
+  require denominator.sign() > 0
+  claim result.is_ratio(numerator.value(), denominator.value())
+
+  common = numerator.gcd(denominator)
+  Fraction { numerator: numerator.exact_div(common), denominator: denominator.exact_div(common) }
+}
+
+pub fn of_int(n: Int) -> Fraction {
+  claim result.top() == n and result.bottom() == 1
+
+  Fraction { numerator: Whole(n), denominator: Whole(1) }
+}
+
+pub fn Fraction.add(self, other: Fraction) -> Fraction {
+  claim result.is_ratio(
+    @top() * other.bottom() + other.top() * @bottom(),
+    @bottom() * other.bottom(),
+  )
+
+  // Only a factor of both denominators can cancel (Knuth, volume 2, 4.5.1). So adding a short term
+  // to a long sum never takes the greatest common divisor of two long numbers.
+  common = @denominator.gcd(other.denominator)
+  own_part = @denominator.exact_div(common)
+  other_part = other.denominator.exact_div(common)
+  sum = @numerator.mul(other_part).add(other.numerator.mul(own_part))
+  canceled = sum.gcd(common)
+  Fraction {
+    numerator: sum.exact_div(canceled),
+    denominator: own_part.mul(other.denominator.exact_div(canceled)),
+  }
+}
+
+pub fn Fraction.div(self, divisor: Whole) -> Fraction {
+  require divisor.sign() > 0
+  claim result.is_ratio(@top(), @bottom() * divisor.value())
+
+  common = @numerator.gcd(divisor)
+  Fraction {
+    numerator: @numerator.exact_div(common),
+    denominator: @denominator.mul(divisor.exact_div(common)),
+  }
+}
+
+// Returns -1, 0 or 1, as this fraction is less than, equal to or greater than the other.
+pub fn Fraction.compare(self, other: Fraction) -> Int {
+  claim (result < 0) == (@top() * other.bottom() < other.top() * @bottom())
+  claim (result > 0) == (@top() * other.bottom() > other.top() * @bottom())
+
+  @numerator.mul(other.denominator).compare(other.numerator.mul(@denominator))
+}

@@ -1,0 +1,19 @@
+type Positive = Int where it > 0
+
+fn ratio(top: Int, bottom: Positive) -> Fraction { Fraction(Whole(top), Whole(bottom)) }
+
+expect "{ratio(6, 8)}" == "3/4"
+expect "{ratio(-6, 3)}" == "-2"
+expect "{ratio(0, 7)}" == "0"
+expect ratio(1, 6).add(ratio(1, 3)) == ratio(1, 2)
+expect ratio(1, 6).add(ratio(-1, 6)) == of_int(0)
+expect ratio(2, 3).compare(ratio(3, 5)) == 1
+
+test "a sum is in its lowest terms" (a: Int, b: Positive, c: Int, d: Positive) {
+  top = Whole(a).mul(Whole(d)).add(Whole(c).mul(Whole(b)))
+  expect ratio(a, b).add(ratio(c, d)) == Fraction(top, Whole(b).mul(Whole(d)))
+}
+
+test "a quotient is in its lowest terms" (a: Int, b: Positive, c: Positive) {
+  expect ratio(a, b).div(Whole(c)) == Fraction(Whole(a), Whole(b).mul(Whole(c)))
+}
