@@ -1,0 +1,78 @@
+// Exact points and lines in a horizontal plane.
+import ./fraction { Fraction }
+import ./whole { Whole }
+
+// The point (x / w, y / w). With one denominator that's never reduced, geometry needs no division.
+pub type Point { pub readonly x: Whole, pub readonly y: Whole, pub readonly w: Whole }
+  claim @w.value() > 0
+
+pub fn Point.new(x: Whole, y: Whole, w: Whole = Whole(1)) -> Point {
+  require w.sign() > 0
+
+  Point { x, y, w }
+}
+
+Point is Shown {
+  fn text(self) -> Text { "{Fraction(@x, @w)},{Fraction(@y, @w)}" }
+}
+
+// The line ax + by + c = 0. Its inner side is where that sum is positive.
+pub data Line { a: Whole, b: Whole, c: Whole }
+
+// Positive on the line's inner side, zero on the line, and negative on its outer side.
+pub spec fn Line.at(self, point: Point) -> Int {
+  @a.value() * point.x.value() + @b.value() * point.y.value() + @c.value() * point.w.value()
+}
+
+// Positive if the point is to the left of someone who walks from `from` to `to`.
+pub spec fn turn(from: Point, to: Point, point: Point) -> Int {
+  (from.y.value() * to.w.value() - from.w.value() * to.y.value()) * point.x.value()
+    + (from.w.value() * to.x.value() - from.x.value() * to.w.value()) * point.y.value()
+    + (from.x.value() * to.y.value() - from.y.value() * to.x.value()) * point.w.value()
+}
+
+// Returns the line through two points, with its inner side on the left.
+pub fn line_through(from: Point, to: Point) -> Line {
+  claim every point: Point { result.at(point) == turn(from, to, point) }
+
+  Line {
+    a: determinant(from.y, from.w, to.y, to.w),
+    b: determinant(from.w, from.x, to.w, to.x),
+    c: determinant(from.x, from.y, to.x, to.y),
+  }
+}
+
+// Returns 1 for a point on the inner side, 0 for one on the line, and -1 for one outside.
+pub fn Line.side(self, point: Point) -> Int {
+  claim result == if @at(point) < 0 { -1 } else if @at(point) == 0 { 0 } else { 1 }
+
+  @a.mul(point.x).add(@b.mul(point.y)).add(@c.mul(point.w)).sign()
+}
+
+// Returns the same line, with its sides swapped.
+pub fn Line.flipped(self) -> Line {
+  claim every point: Point { result.at(point) == -@at(point) }
+
+  Line { a: @a.neg(), b: @b.neg(), c: @c.neg() }
+}
+
+// Returns the point where two lines meet, which mustn't be parallel.
+pub fn Line.crossing(self, other: Line) -> Point {
+  claim @at(result) == 0 and other.at(result) == 0
+
+  x = determinant(@b, @c, other.b, other.c)
+  y = determinant(@c, @a, other.c, other.a)
+  w = determinant(@a, @b, other.a, other.b)
+  if w.sign() < 0 { Point(x.neg(), y.neg(), w.neg()) } else { Point(x, y, w) }
+}
+
+// Returns the signed area of the triangle that the origin makes with two points.
+pub fn swept_area(from: Point, to: Point) -> Fraction {
+  Fraction(determinant(from.x, from.y, to.x, to.y), from.w.mul(to.w).mul(Whole(2)))
+}
+
+fn determinant(a: Whole, b: Whole, c: Whole, d: Whole) -> Whole {
+  claim result.value() == a.value() * d.value() - b.value() * c.value()
+
+  a.mul(d).sub(b.mul(c))
+}
