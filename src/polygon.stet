@@ -58,3 +58,54 @@ pub fn Polygon.area(self) -> Fraction {
 
   total
 }
+
+// Whether some of the polygon is on the line's inner side.
+fn Polygon.enters(self, line: Line) -> Bool { @corners.any(corner => line.side(corner.point) > 0) }
+
+// Whether some of the polygon is on the line's outer side.
+fn Polygon.leaves(self, line: Line) -> Bool { @corners.any(corner => line.side(corner.point) < 0) }
+
+// Returns the part that's on the line's inner side, or none if that has no area.
+fn Polygon.clip(self, line: Line) -> Polygon? {
+  var at = try @corners.find_where(corner => line.side(corner.point) > 0)
+  var side = 1, kept = List<Corner>()
+  for _ in 0..@corners.size {
+    corner = @corners[at]
+    at = after(at, @corners.size)
+    next_side = line.side(@corners[at].point)
+    if side == 0 and next_side < 0 {
+      kept.push(Corner { point: corner.point, onward: line })
+    } else if side >= 0 {
+      kept.push(corner)
+    }
+
+    if side * next_side < 0 {
+      point = corner.onward.crossing(line)
+      kept.push(Corner { point, onward: if side > 0 { line } else { corner.onward } })
+    }
+
+    side = next_side
+  }
+
+  Polygon { corners: kept }
+}
+
+// Whether one of a shape's edges has the whole polygon outside it. This is a quick test, and a
+// polygon that passes one of the shape's corners closely can miss the shape without meeting it.
+pub fn Polygon.is_clear_of(self, edges: [Line]) -> Bool {
+  edges.any(edge => not @enters(edge) and @leaves(edge))
+}
+
+// Returns convex pieces that make up what's left once the shape inside all the edges is taken away.
+pub fn Polygon.subtract(self, edges: [Line]) -> List<Polygon> {
+  var pieces = List<Polygon>(), rest = self
+  for edge in edges {
+    outside = rest.clip(edge.flipped()) else continue
+    pieces.push(outside)
+
+    // If nothing is left then the shape missed the polygon, which is best kept in one piece.
+    rest = rest.clip(edge) else return [self]
+  }
+
+  pieces
+}

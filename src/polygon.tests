@@ -25,3 +25,37 @@ test "a dent, a bow tie, a star, a step back and a second lap are refused" {
   expect shape([(0, 0), (4, 0), (0, 4), (0, 0), (4, 0), (0, 4)]) fails :not_convex
   expect shape([(2, 0), (4, 0), (0, 4), (0, 0), (4, 0), (0, 4), (0, 0)]) fails :not_convex
 }
+
+fn box(left: Int, bottom: Int, right: Int, top: Int) -> Polygon {
+  shape([(left, bottom), (right, bottom), (right, top), (left, top)])
+}
+
+fn Polygon.edges(self) -> List<Line> { @corners.map(corner => corner.onward) }
+
+fn areas_left(polygon: Polygon, hole: Polygon) -> Text {
+  polygon.subtract(hole.edges()).map(piece => "{piece.area()}").join(" ")
+}
+
+test "a hole leaves a piece beyond each of its edges" {
+  expect areas_left(box(0, 0, 4, 4), box(1, 1, 3, 3)) == "4 3 3 2"
+}
+
+test "a cut may pass through corners, or between whole numbers" {
+  expect areas_left(box(0, 0, 4, 4), shape([(0, 0), (4, 4), (0, 4)])) == "8"
+  expect areas_left(box(0, 0, 1, 1), shape([(0, 0), (3, 1), (0, 3)])) == "1/6"
+}
+
+test "a shape that just covers the polygon leaves nothing" {
+  expect areas_left(box(0, 0, 4, 4), box(0, 0, 4, 4)) == ""
+}
+
+test "a shape that touches or misses the polygon leaves it whole" {
+  square = box(0, 0, 4, 4)
+  other = each(box(4, 0, 8, 4), box(4, 4, 5, 5), shape([(5, 2), (9, 0), (9, 4)]))
+  expect square.subtract(other.edges()) == [square]
+}
+
+test "a polygon is clear of a shape that it touches, but not of one that it overlaps" {
+  expect box(0, 0, 4, 4).is_clear_of(box(4, 0, 8, 4).edges())
+  expect not box(0, 0, 4, 4).is_clear_of(box(3, 3, 8, 8).edges())
+}
