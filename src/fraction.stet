@@ -51,14 +51,16 @@ pub fn Fraction.add(self, other: Fraction) -> Fraction {
   }
 }
 
-pub fn Fraction.div(self, divisor: Whole) -> Fraction {
-  require divisor.sign() > 0
-  claim result.is_ratio(@top(), @bottom() * divisor.value())
+pub fn Fraction.div(self, divisor: Fraction) -> Fraction {
+  require divisor.numerator.sign() > 0
+  claim result.is_ratio(@top() * divisor.bottom(), @bottom() * divisor.top())
 
-  common = @numerator.gcd(divisor)
+  // Canceling first keeps each greatest common divisor quick when the divisor is short.
+  tops = Fraction(@numerator, divisor.numerator)
+  bottoms = Fraction(divisor.denominator, @denominator)
   Fraction {
-    numerator: @numerator.exact_div(common),
-    denominator: @denominator.mul(divisor.exact_div(common)),
+    numerator: tops.numerator.mul(bottoms.numerator),
+    denominator: tops.denominator.mul(bottoms.denominator),
   }
 }
 
