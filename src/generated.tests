@@ -1,0 +1,109 @@
+// Tries the rules on generated scenes. Their numbers are small, so that edges often coincide.
+import random
+import ./fraction { Fraction }
+import ./model { Sheet }
+import ./plane { Point }
+import ./polygon { Polygon }
+import ./shadow { Blocker, Light }
+import ./whole { Whole }
+
+const light_height = 6
+
+type Trial { light: Sheet, blockers: List<Sheet>, x: Int, y: Int, divisor: Int }
+
+fn between(edit rng: random.Rng, low: Int, high: Int) -> Int { low + rng.below(high - low + 1) }
+
+fn polygon_of(sheet: Sheet) -> Polygon {
+  Polygon(sheet.corners.map(((x, y)) => Point(Whole(x), Whole(y))))
+}
+
+// A rectangle, which is turned half of the time.
+fn draw_light(edit rng: random.Rng, size: Int) -> Sheet {
+  (x, y) = (between(edit rng, -2 * size, 0), between(edit rng, -2 * size, 0))
+  (run, rise) = (between(edit rng, 1, 2 * size), rng.below(2) * between(edit rng, -size, size))
+  length = between(edit rng, 1, 3)
+  (across, up) = (-rise * length, run * length)
+  corners: List<(Int, Int)> = [
+    (x, y),
+    (x + run, y + rise),
+    (x + run + across, y + rise + up),
+    (x + across, y + up),
+  ]
+  Sheet { height: light_height, corners }
+}
+
+// A convex shape with three to five corners, from below the floor to above the light.
+fn draw_blocker(edit rng: random.Rng, size: Int) -> Sheet {
+  height = between(edit rng, 0, light_height + 1)
+  count = between(edit rng, 3, 5)
+  loop {
+    var corners = List<(Int, Int)>()
+    for _ in 0..count {
+      corners.push((between(edit rng, -size, size), between(edit rng, -size, size)))
+    }
+
+    sheet = Sheet { height: if height == 0 { -1 } else { height }, corners }
+    _ = polygon_of(sheet) catch _ { continue }
+    return sheet
+  }
+}
+
+fn draw_trial(edit rng: random.Rng, size: Int) -> Trial {
+  var blockers = List<Sheet>()
+  for _ in 0..between(edit rng, 1, 6) { blockers.push(draw_blocker(edit rng, size)) }
+  light = draw_light(edit rng, size)
+  (x, y) = (between(edit rng, -size, size), between(edit rng, -size, size))
+  Trial { light, blockers, x, y, divisor: between(edit rng, 1, 3) }
+}
+
+fn Trial.seen(self) -> Fraction {
+  shadow.visible_fraction(
+    Light { height: Whole(@light.height), outline: polygon_of(@light) },
+    @blockers.map(sheet => Blocker { height: Whole(sheet.height), outline: polygon_of(sheet) }),
+    Point(Whole(@x), Whole(@y), Whole(@divisor)),
+  )
+}
+
+fn Trial.modeled(self) -> Text {
+  model.visible_fraction(@light, @blockers, model.ratio(@x, @divisor), model.ratio(@y, @divisor))
+}
+
+test "the fraction matches the model's, in crowded scenes" (seed: u64, is_tiny: Bool) {
+  var rng = random.new(seed)
+  trial = draw_trial(edit rng, if is_tiny { 2 } else { 6 })
+  expect "{trial.seen()}" == trial.modeled()
+}
+
+test "the fraction matches the model's, when products outgrow an i128" {
+  var rng = random.new(each(1..=20))
+  trial = draw_trial(edit rng, 1_000_000_000_000_000)
+  expect "{trial.seen()}" == trial.modeled()
+}
+
+test "repeating and reordering blockers changes nothing" (seed: u64) {
+  var rng = random.new(seed)
+  trial = draw_trial(edit rng, 4)
+  var blockers = trial.blockers + trial.blockers
+  rng.shuffle(edit blockers)
+  expect Trial { ..trial, blockers }.seen() == trial.seen()
+}
+
+test "adding a blocker never brightens a sample, and one above the light does nothing" (seed: u64) {
+  var rng = random.new(seed)
+  trial = draw_trial(edit rng, 4)
+  added = Sheet { ..draw_blocker(edit rng, 4), height: between(edit rng, -1, light_height + 2) }
+  var blockers = trial.blockers
+  blockers.insert(rng.below(blockers.size + 1), added)
+  change = Trial { ..trial, blockers }.seen().compare(trial.seen())
+  expect change <= 0
+  if added.height > light_height { expect change == 0 }
+}
+
+test "the generated scenes reach full shadow, full light and the partial shadow between" {
+  var rng = random.new(1), regions = List<shadow.Region>()
+  for _ in 0..300 {
+    regions.push(shadow.region_of(draw_trial(edit rng, 2).seen()))
+  }
+
+  for region in shadow.Region.all { expect regions.count(found => found == region) >= 5 }
+}

@@ -1,0 +1,119 @@
+// A slow model of the spec, which shares no code with the program and works another way. It
+// projects corners and not edges, and adds up vertical strips of the light and not convex pieces.
+import big { Integer }
+
+// The bottom is positive. Nothing is reduced but the running totals.
+pub type Ratio { top: Integer, bottom: Integer }
+
+pub fn ratio(top: Int, bottom: Int = 1) -> Ratio {
+  Ratio { top: Integer.from_int(top), bottom: Integer.from_int(bottom) }
+}
+
+fn Ratio.add(self, other: Ratio) -> Ratio {
+  Ratio {
+    top: @top.mul(other.bottom).add(other.top.mul(@bottom)),
+    bottom: @bottom.mul(other.bottom),
+  }
+}
+
+fn Ratio.sub(self, other: Ratio) -> Ratio { @add(Ratio { ..other, top: other.top.neg() }) }
+
+fn Ratio.mul(self, other: Ratio) -> Ratio {
+  Ratio { top: @top.mul(other.top), bottom: @bottom.mul(other.bottom) }
+}
+
+fn Ratio.div(self, other: Ratio) -> Ratio {
+  @mul(Ratio { top: other.bottom.mul_int(other.top.sign()), bottom: other.top.abs() })
+}
+
+fn Ratio.is_below(self, other: Ratio) -> Bool { @sub(other).top.negative }
+
+fn Ratio.reduced(self) -> Ratio {
+  common = @top.magnitude.gcd(@bottom.magnitude).to_integer()
+  top = @top.div_rem_floor(common) else panic("the bottom is positive")
+  bottom = @bottom.div_rem_floor(common) else panic("the bottom is positive")
+  Ratio { top: top.quotient, bottom: bottom.quotient }
+}
+
+pub data Sheet { height: Int, corners: List<(Int, Int)> }
+
+// The part of y = slope * x + offset that's between two values of x.
+type Edge { left: Ratio, right: Ratio, slope: Ratio, offset: Ratio }
+
+// The sheet's edges as the sample sees them at the light's height, without the vertical ones.
+fn edges_seen(sheet: Sheet, light_height: Int, x: Ratio, y: Ratio) -> List<Edge> {
+  stretch = ratio(light_height, sheet.height)
+  corners = sheet.corners.map(
+    corner => (
+      x.add(ratio(corner.0).sub(x).mul(stretch)),
+      y.add(ratio(corner.1).sub(y).mul(stretch)),
+    )
+  )
+  var edges = List<Edge>()
+  for index, one in corners {
+    other = corners[(index + 1) % corners.size]
+    if one.0.sub(other.0).top.is_zero() { continue }
+    slope = other.1.sub(one.1).div(other.0.sub(one.0)).reduced()
+    (left, right) = if one.0.is_below(other.0) { (one.0, other.0) } else { (other.0, one.0) }
+    edges.push(Edge { left, right, slope, offset: one.1.sub(slope.mul(one.0)).reduced() })
+  }
+
+  edges
+}
+
+fn Edge.spans(self, x: Ratio) -> Bool { @left.is_below(x) and x.is_below(@right) }
+
+// Every x at which an edge ends or two edges cross, in order.
+fn strip_borders(edges: [Edge]) -> List<Ratio> {
+  var borders = List<Ratio>()
+  for edge in edges {
+    borders.push_unique(edge.left.reduced())
+    borders.push_unique(edge.right.reduced())
+    for other in edges {
+      if not other.slope.is_below(edge.slope) { continue }
+      x = other.offset.sub(edge.offset).div(edge.slope.sub(other.slope))
+      if edge.spans(x) and other.spans(x) { borders.push_unique(x.reduced()) }
+    }
+  }
+
+  borders.sort_with((a, b) => a.is_below(b))
+  borders
+}
+
+// The area that's inside the first shape and none of the others.
+fn uncovered_area(shapes: [List<Edge>]) -> Ratio {
+  borders = strip_borders(shapes.flat_map(edges => edges))
+  var area = ratio(0)
+  for strip in 1..borders.size {
+    width = borders[strip].sub(borders[strip - 1])
+    middle = borders[strip].sub(width.mul(ratio(1, 2)))
+    var crossings = List<(Ratio, Int)>()
+    for shape, edges in shapes {
+      for edge in edges {
+        if edge.spans(middle) {
+          crossings.push((edge.slope.mul(middle).add(edge.offset), shape))
+        }
+      }
+    }
+
+    crossings.sort_with((a, b) => a.0.is_below(b.0))
+    var is_inside = List.filled(shapes.size, false)
+    for index, crossing in crossings {
+      if is_inside[0] and not is_inside[1..].has(true) {
+        area = area.add(crossing.0.sub(crossings[index - 1].0).mul(width)).reduced()
+      }
+
+      is_inside[crossing.1] = not is_inside[crossing.1]
+    }
+  }
+
+  area
+}
+
+// Blockers on the floor can't be projected this way, so the caller leaves them out.
+pub fn visible_fraction(light: Sheet, blockers: [Sheet], x: Ratio, y: Ratio) -> Text {
+  between = blockers.filter(blocker => 0 <= blocker.height <= light.height)
+  shapes = ([light] + between).map(sheet => edges_seen(sheet, light.height, x, y))
+  share = uncovered_area(shapes).div(uncovered_area(shapes[..1])).reduced()
+  if share.bottom == Integer.from_int(1) { "{share.top}" } else { "{share.top}/{share.bottom}" }
+}
