@@ -56,6 +56,10 @@ pub fn Line.flipped(self) -> Line {
   Line { a: @a.neg(), b: @b.neg(), c: @c.neg() }
 }
 
+pub fn Line.is_perpendicular_to(self, other: Line) -> Bool {
+  @a.mul(other.a).add(@b.mul(other.b)).sign() == 0
+}
+
 // Returns the point where two lines meet, which mustn't be parallel.
 pub fn Line.crossing(self, other: Line) -> Point {
   claim @at(result) == 0 and other.at(result) == 0

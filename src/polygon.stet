@@ -50,6 +50,11 @@ fn after(index: Int, size: Int) -> Int {
   if index == size - 1 { 0 } else { index + 1 }
 }
 
+pub fn Polygon.is_rectangle(self) -> Bool {
+  @corners.size == 4
+    and [1, 2, 3].all(at => @corners[at - 1].onward.is_perpendicular_to(@corners[at].onward))
+}
+
 pub fn Polygon.area(self) -> Fraction {
   var total = fraction.of_int(0)
   for index, corner in @corners {

@@ -1,0 +1,56 @@
+// The samples on the floor, which are laid out like the pixels of a picture taken from above.
+import ./plane { Point }
+import ./whole { Whole }
+
+// The top of this range lets an Int number every sample.
+pub type Count = Int where 1 <= it <= 2_000_000_000
+
+pub data Grid { columns: Count, rows: Count, left: Whole, right: Whole, top: Whole, bottom: Whole }
+
+// Samples are numbered row by row, from the top left.
+pub fn Grid.size(self) -> Int { @columns * @rows }
+pub fn Grid.column(self, index: Int) -> Int { index % @columns }
+pub fn Grid.row(self, index: Int) -> Int { index / @columns }
+
+// Returns the center of a sample's cell.
+pub fn Grid.sample(self, index: Int) -> Point {
+  require 0 <= index < @size()
+
+  across = Whole((2 * @column(index) + 1) * @rows)
+  down = Whole((2 * @row(index) + 1) * @columns)
+  w = Whole(2 * @size())
+  x = @left.mul(w).add(@right.sub(@left).mul(across))
+  y = @top.mul(w).sub(@top.sub(@bottom).mul(down))
+
+  // Every later product has these as factors, so it pays to make them small.
+  common = w.gcd(x).gcd(y)
+  Point(x.exact_div(common), y.exact_div(common), w.exact_div(common))
+}
+
+test "samples are at the centers of their cells, from the top left" {
+  grid = Grid {
+    columns: 3,
+    rows: 2,
+    left: Whole(-1),
+    right: Whole(1),
+    top: Whole(5),
+    bottom: Whole(0),
+  }
+
+  expect List.filled_by(grid.size(), index => "{grid.sample(index)}").join(" ")
+    == "-2/3,15/4 0,15/4 2/3,15/4 -2/3,5/4 0,5/4 2/3,5/4"
+}
+
+test "the last sample of the largest grid is exact" {
+  most = 2_000_000_000
+  grid = Grid {
+    columns: most,
+    rows: most,
+    left: Whole(0),
+    right: Whole(1),
+    top: Whole(1),
+    bottom: Whole(0),
+  }
+
+  expect "{grid.sample(grid.size() - 1)}" == "3999999999/4000000000,1/4000000000"
+}

@@ -1,0 +1,104 @@
+// Reads a scene file, whose format is in README.md.
+import ./fraction { Fraction }
+import ./grid { Count, Grid }
+import ./plane { Point }
+import ./polygon { Polygon }
+import ./shadow { Blocker, Light }
+import ./whole { Whole }
+
+pub data Scene { light: Light, blockers: List<Blocker>, grid: Grid }
+
+pub fn Scene.visible_fraction(self, index: Int) -> Fraction {
+  shadow.visible_fraction(@light, @blockers, @grid.sample(index))
+}
+
+pub data Error { message: Text }
+
+fn error(message: Str) -> Error { Error { message } }
+
+type Draft { light: Light? = none, blockers: List<Blocker> = [], grid: Grid? = none }
+
+pub fn parse(text: Str) -> Scene {
+  var draft = Draft {}
+  for index, line in text.trim_prefix("\u{feff}").lines() {
+    (content, _) = line.cut('#')
+    draft.add(content.words().list()) catch e { fail error("line {index + 1}: {e.message}") }
+  }
+
+  light = draft.light else fail error("there's no light line")
+  grid = draft.grid else fail error("there's no floor line")
+  Scene { light, blockers: draft.blockers, grid }
+}
+
+fn Draft.add(edit self, words: [Str]) {
+  match words {
+    [] => {}
+    ["light", height, ..] => {
+      if @light is not none { fail error("there's already a light") }
+      @light = parse_light(height, words[2..])
+    }
+    ["blocker", height, ..] => {
+      @blockers.push(Blocker { height: parse_whole(height), outline: parse_outline(words[2..]) })
+    }
+    ["floor", size, one, other] => {
+      if @grid is not none { fail error("there's already a floor") }
+      @grid = parse_grid(size, parse_point(one), parse_point(other))
+    }
+    ["floor", ..] => fail error("expected floor COLUMNSxROWS X,Y X,Y")
+    else => fail error("expected light or blocker with a height and corners, or floor")
+  }
+}
+
+fn parse_light(height_word: Str, corner_words: [Str]) -> Light {
+  height = parse_whole(height_word)
+  if height.sign() <= 0 {
+    fail error("the light must be above the floor, which is at height 0")
+  }
+
+  outline = parse_outline(corner_words)
+  if not outline.is_rectangle() {
+    fail error("the light must have four corners, at right angles")
+  }
+
+  Light { height, outline }
+}
+
+fn parse_outline(words: [Str]) -> Polygon {
+  var points = words.map(parse_point)
+
+  // Two corners are the opposite ones of a rectangle that lines up with the axes.
+  if points is [one, other] {
+    points = [one, Point(other.x, one.y), other, Point(one.x, other.y)]
+  }
+
+  Polygon(points) catch flaw { fail error(flaw.message) }
+}
+
+fn parse_grid(size: Str, one: Point, other: Point) -> Grid {
+  (columns, some(rows)) =
+    size.cut('x') else fail error("expected a size such as 64x48, not \"{size}\"")
+  (left, right) = span(one.x, other.x)
+  (bottom, top) = span(one.y, other.y)
+  Grid { columns: parse_count(columns), rows: parse_count(rows), left, right, top, bottom }
+}
+
+// Returns the lower and then the higher.
+fn span(one: Whole, other: Whole) -> (Whole, Whole) {
+  order = one.compare(other)
+  if order == 0 { fail error(polygon.Flaw.no_area.message) }
+  if order < 0 { (one, other) } else { (other, one) }
+}
+
+fn parse_count(word: Str) -> Count {
+  if word.to_int() is some(number) and Count.of(number) is some(count) { return count }
+  fail error("expected a count of samples from 1 to 2,000,000,000, not \"{word}\"")
+}
+
+fn parse_point(word: Str) -> Point {
+  (x, some(y)) = word.cut(',') else fail error("expected a corner such as 3,-4, not \"{word}\"")
+  Point(parse_whole(x), parse_whole(y))
+}
+
+fn parse_whole(word: Str) -> Whole {
+  whole.parse(word) else fail error("expected a whole number, not \"{word}\"")
+}
