@@ -64,14 +64,15 @@ fn parse_light(height_word: Str, corner_words: [Str]) -> Light {
 }
 
 fn parse_outline(words: [Str]) -> Polygon {
-  var points = words.map(parse_point)
+  points = words.map(parse_point)
 
   // Two corners are the opposite ones of a rectangle that lines up with the axes.
-  if points is [one, other] {
-    points = [one, Point(other.x, one.y), other, Point(one.x, other.y)]
-  }
+  corners = if points is [one, other] { rectangle(one, other) } else { points }
+  Polygon(corners) catch flaw { fail error(flaw.message) }
+}
 
-  Polygon(points) catch flaw { fail error(flaw.message) }
+fn rectangle(one: Point, other: Point) -> List<Point> {
+  [one, Point(other.x, one.y), other, Point(one.x, other.y)]
 }
 
 fn parse_grid(size: Str, one: Point, other: Point) -> Grid {
