@@ -3,6 +3,7 @@ import cli
 import io
 import parallel
 import system
+import ./pgm
 import ./report
 import ./scene { Scene }
 
@@ -11,6 +12,8 @@ data Options { command: Command }
 
 type Command =
   | fractions(scene: cli.File)  // list each sample's region and exact visible fraction
+  | map(scene: cli.File)        // draw the regions: # is full shadow, + partial and . full light
+  | image(scene: cli.File)      // print the visible fractions as a PGM picture
 
 Options is cli.Cli { command as "COMMAND" }
 
@@ -24,9 +27,10 @@ fn read_scene(file: cli.File) -> Scene {
   scene.parse(text) catch e { fail Failure.bad_input("{file.text()}: {e.message}") }
 }
 
-// Prints the text for each sample, in order.
-fn print_samples(count: Int, text_for: pure fn(Int) -> Text) {
+// Prints the header, and then the text for each sample in order.
+fn print_samples(header: Str, count: Int, text_for: pure fn(Int) -> Text) {
   io.with_stdout(print => {
+    print(header)
     for start in 0..count by batch_size {
       texts = parallel.filled_by(min(batch_size, count - start), offset => text_for(start + offset))
       for text in texts { print(text) }
@@ -40,7 +44,16 @@ fn run(command: Command) -> u8 {
   match command {
     :fractions(file) => {
       given = read_scene(file)
-      print_samples(given.grid.size(), index => report.fraction_line(given, index))
+      print_samples("", given.grid.size(), index => report.fraction_line(given, index))
+    }
+    :map(file) => {
+      given = read_scene(file)
+      print_samples("", given.grid.size(), index => report.map_cell(given, index))
+    }
+    :image(file) => {
+      given = read_scene(file)
+      header = pgm.header(given.grid.columns, given.grid.rows)
+      print_samples(header, given.grid.size(), index => report.pixel_line(given, index))
     }
   }
 

@@ -27,6 +27,14 @@ test "fractions lists every sample" with scenarios {
   })
 }
 
+test "map draws the regions, and image the fractions" with scenarios {
+  with_tool(() => {
+    expect run_command("map corner") == CommandResult { stdout: ".+#\n.++\n" }
+    expect run_command("image corner")
+      == CommandResult { stdout: "P2\n3 2\n65535\n65535\n32768\n0\n65535\n49151\n32768\n" }
+  })
+}
+
 test "samples stay in order from one batch to the next" with scenarios {
   count = batch_size + 2
   expected = List.filled_by(count, at => "{at} 0 {2 * at + 1},1 lit 1\n").join("")
