@@ -32,6 +32,23 @@ pub fn of_int(n: Int) -> Fraction {
   Fraction { numerator: Whole(n), denominator: Whole(1) }
 }
 
+// Reads a number with no sign, such as 3, 0.02 or 1/50.
+pub fn parse(text: Str) -> Fraction? {
+  if text.cut('/') is (top, some(bottom)) {
+    denominator = try parse_digits(bottom)
+    if denominator.sign() == 0 { return none }
+    return Fraction(try parse_digits(top), denominator)
+  }
+
+  (units, after_point) = text.cut('.')
+  places = after_point else ""
+  Fraction(try parse_digits(units + places), try parse_digits("1" + "0".repeat(places.size)))
+}
+
+fn parse_digits(text: Str) -> Whole? {
+  if text.bytes.all(byte => byte.is_digit()) { whole.parse(text) } else { none }
+}
+
 pub fn Fraction.add(self, other: Fraction) -> Fraction {
   claim result.is_ratio(
     @top() * other.bottom() + other.top() * @bottom(),

@@ -17,3 +17,9 @@ test "a sum is in its lowest terms" (a: Int, b: Positive, c: Int, d: Positive) {
 test "a quotient is in its lowest terms" (a: Int, b: Positive, c: Positive, d: Positive) {
   expect ratio(a, b).div(ratio(c, d)) == Fraction(Whole(a).mul(Whole(d)), Whole(b).mul(Whole(c)))
 }
+
+test "a decimal or a ratio is read exactly" {
+  expect parse(each("0.02", ".020", "1/50", "2/100")) == ratio(1, 50)
+  expect parse("3") == of_int(3)
+  expect parse(each("", ".", "-0.1", ".-1", "1/0", "1/", "/2", "1/2/3", "0.1.2", "1e-3")) is none
+}

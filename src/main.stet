@@ -3,19 +3,52 @@ import cli
 import io
 import parallel
 import system
-import ./pgm
+import ./fraction { Fraction }
+import ./judge { Tolerances }
+import ./pgm { Picture }
 import ./report
 import ./scene { Scene }
 
 // Works out exactly how much of a rectangular light each sample of a floor sees.
 data Options { command: Command }
 
+Options is cli.Cli { command as "COMMAND" }
+
 type Command =
   | fractions(scene: cli.File)  // list each sample's region and exact visible fraction
   | map(scene: cli.File)        // draw the regions: # is full shadow, + partial and . full light
   | image(scene: cli.File)      // print the visible fractions as a PGM picture
+  // list the samples where a PGM render disagrees
+  | check(scene: cli.File, render: cli.File, Check)
 
-Options is cli.Cli { command as "COMMAND" }
+data Check {
+  tolerance: Tolerance?,          // the error to allow at any sample, such as 0.02 or 1/50
+  partial_tolerance: Tolerance?,  // the error to allow in partial shadow, if it's different
+}
+
+Check is cli.Cli {
+  tolerance as "--tolerance T", partial_tolerance as "--partial-tolerance T"
+}
+
+type Tolerance { share: Fraction }
+
+Tolerance is Shown {
+  fn text(self) -> Text { "{@share}" }
+}
+
+Tolerance is FromText {
+  misfit = "must be from 0 to 1, as in 0.02 or 1/50"
+
+  fn read(text: Str) -> Tolerance? {
+    share = try fraction.parse(text)
+    if share.compare(fraction.of_int(1)) > 0 { none } else { Tolerance { share } }
+  }
+}
+
+fn Check.tolerances(self) -> Tolerances {
+  full = @tolerance?.share else fraction.of_int(0)
+  Tolerances { full, partial: @partial_tolerance?.share else full }
+}
 
 type Failure = bad_input(Text) | output_lost(Text)
 
@@ -27,33 +60,60 @@ fn read_scene(file: cli.File) -> Scene {
   scene.parse(text) catch e { fail Failure.bad_input("{file.text()}: {e.message}") }
 }
 
-// Prints the header, and then the text for each sample in order.
-fn print_samples(header: Str, count: Int, text_for: pure fn(Int) -> Text) {
+fn read_render(file: cli.File, given: Scene) -> Picture {
+  bytes = io.read(file.path()) catch e { fail Failure.bad_input(e.unquoted()) }
+  render = pgm.decode(bytes) catch e { fail Failure.bad_input("{file.text()}: {e.message}") }
+  if render.columns != given.grid.columns or render.rows != given.grid.rows {
+    sizes =
+      "{render.columns}x{render.rows}, but the floor is {given.grid.columns}x{given.grid.rows}"
+    fail Failure.bad_input("{file.text()}: it's {sizes}")
+  }
+
+  render
+}
+
+// Prints the header, and then the text for each sample in order. Returns how many had any text.
+fn print_samples(header: Str, count: Int, text_for: pure fn(Int) -> Text) -> Int {
+  var printed = 0
   io.with_stdout(print => {
     print(header)
     for start in 0..count by batch_size {
       texts = parallel.filled_by(min(batch_size, count - start), offset => text_for(start + offset))
       for text in texts { print(text) }
+      printed += texts.count(text => not text.is_empty())
     }
   }) catch e {
     fail Failure.output_lost("the output is incomplete: {e.text()}")
   }
+
+  printed
+}
+
+fn check(given: Scene, render: Picture, tolerances: Tolerances) -> u8 {
+  count = given.grid.size()
+  wrong =
+    print_samples("", count, index => report.disagreement_line(given, render, tolerances, index))
+  io.report(if wrong == 0 { 0 } else { 1 }, "the render disagrees at {wrong} of {count} samples")
 }
 
 fn run(command: Command) -> u8 {
   match command {
     :fractions(file) => {
       given = read_scene(file)
-      print_samples("", given.grid.size(), index => report.fraction_line(given, index))
+      _ = print_samples("", given.grid.size(), index => report.fraction_line(given, index))
     }
     :map(file) => {
       given = read_scene(file)
-      print_samples("", given.grid.size(), index => report.map_cell(given, index))
+      _ = print_samples("", given.grid.size(), index => report.map_cell(given, index))
     }
     :image(file) => {
       given = read_scene(file)
       header = pgm.header(given.grid.columns, given.grid.rows)
-      print_samples(header, given.grid.size(), index => report.pixel_line(given, index))
+      _ = print_samples(header, given.grid.size(), index => report.pixel_line(given, index))
+    }
+    :check(file, render_file, options) => {
+      given = read_scene(file)
+      return check(given, read_render(render_file, given), options.tolerances())
     }
   }
 

@@ -35,6 +35,52 @@ test "map draws the regions, and image the fractions" with scenarios {
   })
 }
 
+fn listing(lines: [Str]) -> CommandResult {
+  CommandResult {
+    exit_code: if lines.is_empty() { 0 } else { 1 },
+    stdout: lines.map(line => "{line}\n").join(""),
+    stderr: "the render disagrees at {lines.size} of 6 samples\n",
+  }
+}
+
+test "check accepts the tool's own image" with scenarios {
+  with_tool(() => {
+    write_file("render", run_command("image corner").stdout)
+    expect run_command("check corner render") == listing([])
+  })
+}
+
+test "check lists each kind of fault, unless it's within its tolerance" with scenarios {
+  false_shadow = "0 0 -4,4 lit 1 false-shadow 98/100"
+  too_bright = "1 0 0,4 partial 1/2 too-bright 55/100"
+  leak = "2 0 4,4 shadow 0 leak 1/100"
+  too_dark = "1 1 0,0 partial 3/4 too-dark 74/100"
+  with_tool(() => {
+    write_file("render", "P2 3 2 100  98 55 1  100 74 50")
+    expect run_command("check corner render") == listing([false_shadow, too_bright, leak, too_dark])
+    expect run_command("check corner render --tolerance 0.01")
+      == listing([false_shadow, too_bright])
+    expect run_command("check corner render --partial-tolerance 1/20")
+      == listing([false_shadow, leak])
+    expect run_command("check corner render --tolerance 1 --partial-tolerance 0")
+      == listing([too_bright, too_dark])
+  })
+}
+
+test "check refuses a bad render or tolerance" with scenarios {
+  with_tool(() => {
+    write_file("turned", "P2 2 3 1  1 1 1 1 1 1")
+    write_file("short", "P2 3 2 1  1")
+    write_file("white", "P2 3 2 1  1 1 1 1 1 1")
+    expect run_command("check corner turned") == refusal("turned: it's 2x3, but the floor is 3x2")
+    expect run_command("check corner short")
+      == refusal("short: it has fewer pixels than its header says")
+    expect run_command("check corner missing") == refusal("missing: no such file or folder")
+    refused = run_command("check corner white --tolerance 5")
+    expect refused.exit_code == 2 and refused.stderr.contains("from 0 to 1")
+  })
+}
+
 test "samples stay in order from one batch to the next" with scenarios {
   count = batch_size + 2
   expected = List.filled_by(count, at => "{at} 0 {2 * at + 1},1 lit 1\n").join("")

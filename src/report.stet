@@ -1,6 +1,8 @@
 // What each command prints for one sample.
 import ./fraction { Fraction }
+import ./judge { Pixel, Tolerances }
 import ./levels
+import ./pgm { Picture }
 import ./scene { Scene }
 import ./shadow
 
@@ -23,6 +25,19 @@ table symbol_for(region: shadow.Region) -> Str {
 // Each pixel has its own line, since PGM's lines can't be longer than 70 characters.
 pub fn pixel_line(scene: Scene, index: Int) -> Text {
   "{levels.level_for(scene.visible_fraction(index))}\n"
+}
+
+// Empty if the render agrees at this sample.
+pub fn disagreement_line(
+  scene: Scene,
+  render: Picture,
+  tolerances: Tolerances,
+  index: Int,
+) -> Text {
+  visible = scene.visible_fraction(index)
+  pixel = Pixel { level: render.levels[index], white: render.white }
+  fault = judge.fault_in(pixel, visible, tolerances) else return ""
+  "{describe(scene, index, visible)} {fault.label} {pixel.level}/{pixel.white}\n"
 }
 
 fn describe(scene: Scene, index: Int, visible: Fraction) -> Text {
