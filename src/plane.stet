@@ -2,6 +2,8 @@
 import ./fraction { Fraction }
 import ./whole { Whole }
 
+part proofs/plane
+
 // The point (x / w, y / w). With one denominator that's never reduced, geometry needs no division.
 pub type Point { pub readonly x: Whole, pub readonly y: Whole, pub readonly w: Whole }
   claim @w.value() > 0
@@ -21,11 +23,13 @@ pub data Line { a: Whole, b: Whole, c: Whole }
 
 // Positive on the line's inner side, zero on the line, and negative on its outer side.
 pub spec fn Line.at(self, point: Point) -> Int {
+  opaque
   @a.value() * point.x.value() + @b.value() * point.y.value() + @c.value() * point.w.value()
 }
 
 // Positive if the point is to the left of someone who walks from `from` to `to`.
 pub spec fn turn(from: Point, to: Point, point: Point) -> Int {
+  opaque
   (from.y.value() * to.w.value() - from.w.value() * to.y.value()) * point.x.value()
     + (from.w.value() * to.x.value() - from.x.value() * to.w.value()) * point.y.value()
     + (from.x.value() * to.y.value() - from.y.value() * to.x.value()) * point.w.value()
@@ -34,6 +38,7 @@ pub spec fn turn(from: Point, to: Point, point: Point) -> Int {
 // Returns the line through two points, with its inner side on the left.
 pub fn line_through(from: Point, to: Point) -> Line {
   claim every point: Point { result.at(point) == turn(from, to, point) }
+  claim result.at(from) == 0 and result.at(to) == 0
 
   Line {
     a: determinant(from.y, from.w, to.y, to.w),
@@ -60,13 +65,38 @@ pub fn Line.is_perpendicular_to(self, other: Line) -> Bool {
   @a.mul(other.a).add(@b.mul(other.b)).sign() == 0
 }
 
+// Whether the line crosses an edge, which runs along `carrier` from one point to another.
+pub spec fn Line.crosses(self, carrier: Line, from: Point, to: Point) -> Bool {
+  carrier.at(from) == 0
+    and carrier.at(to) == 0
+    and (@at(from) < 0 < @at(to) or @at(to) < 0 < @at(from))
+}
+
+// Whether a point is strictly between two others, in the terms that proofs about polygons need.
+pub spec fn is_between(from: Point, middle: Point, to: Point) -> Bool {
+  (every line: Line {
+    if line.at(from) >= 0 and line.at(to) >= 0 { line.at(middle) >= 0 }
+  })
+    and every point: Point {
+      if turn(from, to, point) > 0 {
+        turn(from, middle, point) > 0 and turn(middle, to, point) > 0
+      }
+    }
+}
+
+pub spec fn are_parallel(one: Line, other: Line) -> Bool {
+  one.a.value() * other.b.value() == one.b.value() * other.a.value()
+}
+
 // Returns the point where two lines meet, which mustn't be parallel.
 pub fn Line.crossing(self, other: Line) -> Point {
   claim @at(result) == 0 and other.at(result) == 0
+  claim not are_parallel(self, other)
 
   x = determinant(@b, @c, other.b, other.c)
   y = determinant(@c, @a, other.c, other.a)
   w = determinant(@a, @b, other.a, other.b)
+  if w.sign() == 0 { panic("parallel lines don't cross") }
   if w.sign() < 0 { Point(x.neg(), y.neg(), w.neg()) } else { Point(x, y, w) }
 }
 

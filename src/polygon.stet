@@ -1,7 +1,8 @@
 // Convex polygons, and the area that they enclose.
 import ./fraction { Fraction }
-import ./plane { Line, Point }
-import ./whole { Whole }
+import ./plane { Line, Point, turn }
+
+part proofs/polygon
 
 // Each corner keeps the line of the edge that leaves it. A cut then makes its new corners from two
 // of the scene's own lines, so the numbers don't grow however often a polygon is cut.
@@ -9,6 +10,65 @@ pub data Corner { point: Point, onward: Line }
 
 // The corners run counterclockwise.
 pub type Polygon { pub readonly corners: List<Corner> }
+  claim @corners.size > 0 and is_joined(@corners, @corners[0].point)
+
+// Where an edge ends, on a path that goes through the corners and then on to `end`.
+pub spec fn edge_end(corners: [Corner], index: Int, end: Point) -> Point {
+  if 0 <= index + 1 < corners.size { corners[index + 1].point } else { end }
+}
+
+// Whether each corner's line goes through both ends of its edge.
+pub spec fn is_joined(corners: [Corner], end: Point) -> Bool {
+  every index, corner in corners {
+    corner.onward.at(corner.point) == 0 and corner.onward.at(edge_end(corners, index, end)) == 0
+  }
+}
+
+// Whether the point is strictly to the left of each edge of the path.
+pub spec fn passes_around(corners: [Corner], end: Point, point: Point) -> Bool {
+  every index, corner in corners { turn(corner.point, edge_end(corners, index, end), point) > 0 }
+}
+
+// Whether no corner is on the line's outer side.
+pub spec fn are_within(corners: [Corner], line: Line) -> Bool {
+  every corner in corners { line.at(corner.point) >= 0 }
+}
+
+// Whether the point is strictly inside the polygon.
+pub spec fn Polygon.surrounds(self, point: Point) -> Bool {
+  opaque
+  passes_around(@corners, @corners[0].point, point)
+}
+
+// Whether the point is strictly inside the polygon, or else a line separates it from every corner.
+pub spec fn Polygon.is_off_border(self, point: Point) -> Bool {
+  opaque
+  @surrounds(point) or any line: Line { are_within(@corners, line) and line.at(point) < 0 }
+}
+
+// Whether the point is strictly inside the shape that has these edges.
+pub spec fn is_inside(edges: [Line], point: Point) -> Bool {
+  every edge in edges { edge.at(point) > 0 }
+}
+
+// Whether the point is on none of the lines.
+pub spec fn is_off(lines: [Line], point: Point) -> Bool {
+  every line in lines { line.at(point) != 0 }
+}
+
+// How many of the pieces have the point strictly inside them.
+pub spec fn holders(pieces: [Polygon], point: Point) -> Int {
+  pieces.count(piece => piece.surrounds(point))
+}
+
+pub spec fn is_off_borders(pieces: [Polygon], point: Point) -> Bool {
+  every piece in pieces { piece.is_off_border(point) }
+}
+
+// Whether just one of the pieces holds the point if it's wanted, and none does otherwise.
+pub spec fn tiles(pieces: [Polygon], point: Point, is_wanted: Bool) -> Bool {
+  holders(pieces, point) == (if is_wanted { 1 } else { 0 }) and is_off_borders(pieces, point)
+}
 
 pub table Flaw | message: Str {
   no_area      | "the corners enclose no area"
@@ -34,15 +94,15 @@ pub fn Polygon.new(points: [Point]) -> Polygon {
 }
 
 fn outline(points: [Point]) -> List<Corner> {
-  var corners = List<Corner>()
-  for index, point in points {
-    next = points[after(index, points.size)]
-    if point != next {
-      corners.push(Corner { point, onward: plane.line_through(point, next) })
-    }
-  }
+  claim result.size == 0 or is_joined(result, result[0].point)
 
-  corners
+  var ring = copy points
+  ring.dedup()
+  if ring.size > 1 and ring[0] == ring[ring.size - 1] { ring.truncate(ring.size - 1) }
+  List.filled_by(ring.size, at => Corner {
+    point: ring[at],
+    onward: plane.line_through(ring[at], ring[after(at, ring.size)]),
+  })
 }
 
 // Returns the next position around a ring of this size.
@@ -72,12 +132,29 @@ fn Polygon.leaves(self, line: Line) -> Bool { @corners.any(corner => line.side(c
 
 // Returns the part that's on the line's inner side, or none if that has no area.
 fn Polygon.clip(self, line: Line) -> Polygon? {
-  var at = try @corners.find_where(corner => line.side(corner.point) > 0)
-  var side = 1, kept = List<Corner>()
-  for _ in 0..@corners.size {
+  claim every point: Point {
+    if @is_off_border(point) and line.at(point) != 0 {
+      is_kept = @surrounds(point) and line.at(point) > 0
+      if result is some(part) {
+        part.surrounds(point) == is_kept and part.is_off_border(point)
+      } else {
+        not is_kept
+      }
+    }
+  }
+
+  proof inside_is_never_cut_off(self)
+  start = try @corners.find_where(corner => line.side(corner.point) > 0)
+  var at = start, side = 1, kept = List<Corner>()
+  for step in 0..@corners.size {
+    invariant side == line.at(@corners[at].point).sign()
+    invariant has_walked(self, start, step, at, kept)
+    invariant is_clipped_so_far(self, line, kept, @corners[at].point)
+
     corner = @corners[at]
     at = after(at, @corners.size)
     next_side = line.side(@corners[at].point)
+    spec end = @corners[at].point
     if side == 0 and next_side < 0 {
       kept.push(Corner { point: corner.point, onward: line })
     } else if side >= 0 {
@@ -86,25 +163,49 @@ fn Polygon.clip(self, line: Line) -> Polygon? {
 
     if side * next_side < 0 {
       point = corner.onward.crossing(line)
+      proof plane.crossing_is_between(line, corner.onward, corner.point, point, end)
+      proof if side < 0 { skip_corner(self, line, kept, corner.point, point) }
       kept.push(Corner { point, onward: if side > 0 { line } else { corner.onward } })
     }
 
+    proof if side < 0 and next_side <= 0 { skip_corner(self, line, kept, corner.point, end) }
     side = next_side
   }
 
-  Polygon { corners: kept }
+  part = Polygon { corners: kept }
+  proof clip_is_exact(self, part, line)
+  part
 }
 
-// Whether one of a shape's edges has the whole polygon outside it. This is a quick test, and a
-// polygon that passes one of the shape's corners closely can miss the shape without meeting it.
+// Whether one of a shape's edges has the whole polygon outside it. This is only a quick test, which
+// can be false of a polygon that narrowly misses one of the shape's corners.
 pub fn Polygon.is_clear_of(self, edges: [Line]) -> Bool {
+  claim if result {
+    every point: Point { not (@surrounds(point) and is_inside(edges, point)) }
+  }
+
+  proof inside_is_never_cut_off(self)
   edges.any(edge => not @enters(edge) and @leaves(edge))
 }
 
 // Returns convex pieces that make up what's left once the shape inside all the edges is taken away.
 pub fn Polygon.subtract(self, edges: [Line]) -> List<Polygon> {
+  claim every point: Point {
+    if @is_off_border(point) and is_off(edges, point) {
+      tiles(result, point, @surrounds(point) and not is_inside(edges, point))
+    }
+  }
+
   var pieces = List<Polygon>(), rest = self
-  for edge in edges {
+  for done, edge in edges {
+    invariant every point: Point {
+      if @is_off_border(point) and is_off(edges, point) {
+        tiles(pieces, point, @surrounds(point) and not is_inside(edges[..done], point))
+          and rest.surrounds(point) == (@surrounds(point) and is_inside(edges[..done], point))
+          and rest.is_off_border(point)
+      }
+    }
+
     outside = rest.clip(edge.flipped()) else continue
     pieces.push(outside)
 
@@ -113,4 +214,30 @@ pub fn Polygon.subtract(self, edges: [Line]) -> List<Polygon> {
   }
 
   pieces
+}
+
+// Takes the shape away from each of the pieces.
+pub fn subtract_from_each(take pieces: List<Polygon>, edges: [Line]) -> List<Polygon> {
+  claim every point: Point {
+    if is_off(edges, point) and is_off_borders(old pieces, point) {
+      holders(result, point)
+          == (if is_inside(edges, point) { 0 } else { holders(old pieces, point) })
+        and is_off_borders(result, point)
+    }
+  }
+
+  var left = List<Polygon>()
+  for done, piece in take pieces {
+    invariant every point: Point {
+      if is_off(edges, point) and is_off_borders(old pieces, point) {
+        holders(left, point)
+            == (if is_inside(edges, point) { 0 } else { holders((old pieces)[..done], point) })
+          and is_off_borders(left, point)
+      }
+    }
+
+    if piece.is_clear_of(edges) { left.push(piece) } else { left.append(piece.subtract(edges)) }
+  }
+
+  left
 }

@@ -1,3 +1,5 @@
+import ./whole { Whole }
+
 fn shape(corners: [(Int, Int)]) -> Polygon {
   Polygon(corners.map(((x, y)) => Point(Whole(x), Whole(y))))
 }

@@ -1,7 +1,7 @@
 // How much of the light a point on the floor sees. The floor is at height 0.
 import ./fraction { Fraction }
 import ./plane { Line, Point }
-import ./polygon { Polygon }
+import ./polygon { Polygon, holders, tiles }
 import ./whole { Whole }
 
 pub data Light { height: Whole, outline: Polygon } where height.sign() > 0
@@ -17,28 +17,95 @@ pub fn visible_fraction(light: Light, blockers: [Blocker], sample: Point) -> Fra
 // Returns the parts of the light that the sample sees. Each blocker is taken away from what the
 // earlier ones left, so none can hide what's already hidden.
 fn visible_pieces(light: Light, blockers: [Blocker], sample: Point) -> List<Polygon> {
-  var pieces: List<Polygon> = [light.outline]
-  for blocker in blockers {
-    if blocker.height.sign() < 0 or blocker.height.compare(light.height) > 0 { continue }
-    edges = blocker.outline.corners.map(
-      corner => project(corner.onward, blocker.height, light.height, sample)
-    )
-    if light.outline.is_clear_of(edges) { continue }
+  // Each point that the sample sees is in exactly one piece, and no other point is in any. Points
+  // on the borders, which have no area, are left out.
+  claim every target: Point {
+    if is_off_borders(light, blockers, sample, target) {
+      tiles(result, target, sees(light, blockers, sample, target))
+    }
+  }
 
-    var left = List<Polygon>()
-    for piece in take pieces {
-      if piece.is_clear_of(edges) { left.push(piece) } else { left.append(piece.subtract(edges)) }
+  var pieces: List<Polygon> = [light.outline]
+  for done, blocker in blockers {
+    invariant every target: Point {
+      if is_off_borders(light, blockers, sample, target) {
+        tiles(pieces, target, sees(light, blockers[..done], sample, target))
+      }
     }
 
-    pieces = left
+    if blocker.height.sign() < 0 or blocker.height.compare(light.height) > 0 { continue }
+    edges = project_outline(blocker, light, sample)
+    if not light.outline.is_clear_of(edges) { pieces = polygon.subtract_from_each(pieces, edges) }
   }
 
   pieces
 }
 
+// More blockers, in any order, never reveal a point of the light. If the new ones are all above the
+// light, they hide none either.
+pub proof fn more_blockers_never_brighten(
+  light: Light,
+  fewer: [Blocker],
+  more: [Blocker],
+  sample: Point,
+  target: Point,
+) {
+  require every blocker in fewer { more.has(blocker) }
+  require is_off_borders(light, more, sample, target)
+  claim if visible_pieces(light, fewer, sample) returns before
+      and visible_pieces(light, more, sample) returns after {
+    are_above = every blocker in more {
+      fewer.has(blocker) or blocker.height.value() > light.height.value()
+    }
+
+    holders(after, target) <= holders(before, target)
+      and if are_above { holders(after, target) == holders(before, target) }
+  }
+}
+
+// Whether the target is on the light, and the ray from the sample to it passes through no blocker.
+spec fn sees(light: Light, blockers: [Blocker], sample: Point, target: Point) -> Bool {
+  light.outline.surrounds(target)
+    and every blocker in blockers { not hides(blocker, light, sample, target) }
+}
+
+spec fn hides(blocker: Blocker, light: Light, sample: Point, target: Point) -> Bool {
+  0 <= blocker.height.value() <= light.height.value() and every corner in blocker.outline.corners {
+    ray_side(corner.onward, blocker.height.value(), light.height.value(), sample, target) > 0
+  }
+}
+
+// Whether the target is off the light's border, and its ray meets no line of a blocker's edge.
+spec fn is_off_borders(light: Light, blockers: [Blocker], sample: Point, target: Point) -> Bool {
+  light.outline.is_off_border(target)
+    and every blocker in blockers { not grazes(blocker, light, sample, target) }
+}
+
+spec fn grazes(blocker: Blocker, light: Light, sample: Point, target: Point) -> Bool {
+  0 <= blocker.height.value() <= light.height.value() and any corner in blocker.outline.corners {
+    ray_side(corner.onward, blocker.height.value(), light.height.value(), sample, target) == 0
+  }
+}
+
+fn project_outline(blocker: Blocker, light: Light, sample: Point) -> List<Line> {
+  proved require 0 <= blocker.height.value() <= light.height.value()
+  claim every target: Point {
+    polygon.is_inside(result, target) == hides(blocker, light, sample, target)
+  }
+
+  claim every target: Point {
+    polygon.is_off(result, target) != grazes(blocker, light, sample, target)
+  }
+
+  blocker.outline.corners.map(
+    corner => project(corner.onward, blocker.height, light.height, sample)
+  )
+}
+
 // Positive if the ray from the sample to a target on the light passes inside an edge at this
 // height. It gets there `height / light_height` of the way along, which is at (x / w, y / w).
 spec fn ray_side(edge: Line, height: Int, light_height: Int, sample: Point, target: Point) -> Int {
+  opaque
   sample_weight = (light_height - height) * target.w.value()
   target_weight = height * sample.w.value()
   x = sample_weight * sample.x.value() + target_weight * target.x.value()

@@ -1,0 +1,128 @@
+// Why cutting a polygon loses no point and adds none.
+part of polygon
+
+// Whether a clip that began by keeping the corner at `start` has come this many steps around to
+// `at`.
+spec fn has_walked(polygon: Polygon, start: Int, steps: Int, at: Int, kept: [Corner]) -> Bool {
+  size = polygon.corners.size
+  0 <= start < size
+    and at == (if start + steps < size { start + steps } else { start + steps - size })
+    and if steps == 0 {
+      kept.size == 0
+    } else {
+      kept.size > 0 and kept[0].point == polygon.corners[start].point
+    }
+}
+
+// Whether the path that a clip has kept, on its way to `end`, has neither added a point nor lost
+// one.
+spec fn is_clipped_so_far(polygon: Polygon, line: Line, kept: [Corner], end: Point) -> Bool {
+  is_joined_so_far(kept, end, line)
+    and stays_within(kept, polygon.corners, line)
+    and loses_nothing(polygon, line, kept, end)
+}
+
+spec fn loses_nothing(polygon: Polygon, line: Line, kept: [Corner], end: Point) -> Bool {
+  every point: Point {
+    if polygon.surrounds(point) and line.at(point) > 0 { passes_around(kept, end, point) }
+  }
+}
+
+// While a clip is beyond the line, the path that it has kept ends with an edge along that line.
+spec fn is_joined_so_far(kept: [Corner], end: Point, line: Line) -> Bool {
+  if line.at(end) >= 0 { return is_joined(kept, end) }
+  last = kept.last() else return false
+  last.onward == line and is_joined(kept, last.point)
+}
+
+// Whether the kept corners are within the line, and within every line that the others are.
+spec fn stays_within(kept: [Corner], corners: [Corner], line: Line) -> Bool {
+  are_within(kept, line) and every other: Line {
+    if are_within(corners, other) { are_within(kept, other) }
+  }
+}
+
+// A path that's beyond the line can skip a corner, and still pass around the points inside the
+// line.
+proof fn skip_corner(polygon: Polygon, line: Line, kept: [Corner], skipped: Point, end: Point) {
+  require kept.size > 0, line.at(kept[kept.size - 1].point) <= 0
+  require line.at(skipped) <= 0, line.at(end) <= 0
+  require loses_nothing(polygon, line, kept, skipped)
+  require every point: Point {
+    if polygon.surrounds(point) { turn(skipped, end, point) > 0 }
+  }
+
+  claim loses_nothing(polygon, line, kept, end)
+
+  prove every point: Point {
+    if polygon.surrounds(point) and line.at(point) > 0 { passes_around(kept, end, point) }
+  } by {
+    plane.turns_add_up(line, kept[kept.size - 1].point, skipped, end, point)
+  }
+}
+
+spec fn is_cut_off(polygon: Polygon, line: Line, point: Point) -> Bool {
+  every corner in polygon.corners { line.separates(corner.point, point) }
+}
+
+// No line separates a polygon's corners from a point that it surrounds. If one did, the turns
+// around the point would add up to a turn from the first corner to itself.
+proof fn inside_is_never_cut_off(polygon: Polygon) {
+  claim every line: Line {
+    every point: Point {
+      not (polygon.surrounds(point) and is_cut_off(polygon, line, point))
+    }
+  }
+
+  prove every line: Line {
+    every point: Point {
+      if polygon.surrounds(point) { not is_cut_off(polygon, line, point) }
+    }
+  } by {
+    if is_cut_off(polygon, line, point) {
+      turns_from_first(polygon, line, point, polygon.corners.size - 1)
+      plane.no_turn_in_place(polygon.corners[0].point, point)
+    }
+  }
+}
+
+proof fn turns_from_first(polygon: Polygon, line: Line, point: Point, index: Int) {
+  require polygon.surrounds(point),
+    is_cut_off(polygon, line, point),
+    0 <= index < polygon.corners.size
+  claim turn(
+    polygon.corners[0].point,
+    edge_end(polygon.corners, index, polygon.corners[0].point),
+    point,
+  ) > 0
+
+  if index > 0 {
+    first = polygon.corners[0].point
+    turns_from_first(polygon, line, point, index - 1)
+    plane.turns_add_up(
+      line,
+      first,
+      polygon.corners[index].point,
+      edge_end(polygon.corners, index, first),
+      point,
+    )
+  }
+}
+
+// A part that's within the polygon and the line, and loses no point of theirs, has just their
+// points.
+proof fn clip_is_exact(polygon: Polygon, part: Polygon, line: Line) {
+  require stays_within(part.corners, polygon.corners, line)
+  require every point: Point {
+    if polygon.surrounds(point) and line.at(point) > 0 { part.surrounds(point) }
+  }
+
+  claim every point: Point {
+    if polygon.is_off_border(point) and line.at(point) != 0 {
+      part.surrounds(point) == (polygon.surrounds(point) and line.at(point) > 0)
+        and part.is_off_border(point)
+    }
+  }
+
+  inside_is_never_cut_off(part)
+}
