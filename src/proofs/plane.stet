@@ -15,25 +15,11 @@ pub proof fn turns_add_up(line: Line, first: Point, second: Point, third: Point,
   prove turn(first, third, point) * depth(line, point, second)
     == turn(first, second, point) * depth(line, point, third)
       + turn(second, third, point) * depth(line, point, first)
-
-  if line.at(point) > 0 {
-    prove depth(line, point, first) > 0
-      and depth(line, point, second) > 0
-      and depth(line, point, third) > 0
-  } else {
-    prove depth(line, point, first) < 0
-      and depth(line, point, second) < 0
-      and depth(line, point, third) < 0
-  }
 }
 
 // How much further inside the line `near` is than `far`, times a positive number.
 spec fn depth(line: Line, near: Point, far: Point) -> Int {
   line.at(near) * far.w.value() - line.at(far) * near.w.value()
-}
-
-pub proof fn no_turn_in_place(corner: Point, point: Point) {
-  claim turn(corner, corner, point) == 0
 }
 
 // Whether scale * middle == from_weight * from + to_weight * to.

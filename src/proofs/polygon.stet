@@ -81,7 +81,6 @@ proof fn inside_is_never_cut_off(polygon: Polygon) {
   } by {
     if is_cut_off(polygon, line, point) {
       turns_from_first(polygon, line, point, polygon.corners.size - 1)
-      plane.no_turn_in_place(polygon.corners[0].point, point)
     }
   }
 }
