@@ -34,7 +34,7 @@ fn draw_light(edit rng: random.Rng, size: Int) -> Sheet {
 
 // A convex shape with three to five corners, from below the floor to above the light.
 fn draw_blocker(edit rng: random.Rng, size: Int) -> Sheet {
-  height = between(edit rng, 0, light_height + 1)
+  height = between(edit rng, -1, light_height + 1)
   count = between(edit rng, 3, 5)
   loop {
     var corners = List<(Int, Int)>()
@@ -42,7 +42,7 @@ fn draw_blocker(edit rng: random.Rng, size: Int) -> Sheet {
       corners.push((between(edit rng, -size, size), between(edit rng, -size, size)))
     }
 
-    sheet = Sheet { height: if height == 0 { -1 } else { height }, corners }
+    sheet = Sheet { height, corners }
     _ = polygon_of(sheet) catch _ { continue }
     return sheet
   }
@@ -78,6 +78,24 @@ test "the fraction matches the model's, when products outgrow an i128" {
   var rng = random.new(each(1..=20))
   trial = draw_trial(edit rng, 1_000_000_000_000_000)
   expect "{trial.seen()}" == trial.modeled()
+}
+
+test "a blocker on the floor matches the model at its corners, on its edges and in line with them" (
+  seed: u64,
+) {
+  var rng = random.new(seed)
+  var trial = draw_trial(edit rng, 6)
+  mat = Sheet { ..draw_blocker(edit rng, 3), height: 0 }
+  trial.blockers.truncate(2)
+  trial.blockers.insert(rng.below(trial.blockers.size + 1), mat)
+  edge = rng.below(mat.corners.size)
+  (from, to) = (mat.corners[edge], mat.corners[(edge + 1) % mat.corners.size])
+  for halves in -1..=3 {
+    (x, y) = (2 * from.0 + halves * (to.0 - from.0), 2 * from.1 + halves * (to.1 - from.1))
+    in_line = Trial { ..trial, x, y, divisor: 2 }
+    expect "{in_line.seen()}" == in_line.modeled()
+    if 0 <= halves <= 2 { expect "{in_line.seen()}" == "0" }
+  }
 }
 
 test "repeating and reordering blockers changes nothing" (seed: u64) {

@@ -110,9 +110,21 @@ fn uncovered_area(shapes: [List<Edge>]) -> Ratio {
   area
 }
 
-// Blockers on the floor can't be projected this way, so the caller leaves them out.
+// Whether the point is in the sheet or on its border. If it's outside, then the triangles that it
+// makes with the edges turn both ways.
+fn Sheet.covers(self, x: Ratio, y: Ratio) -> Bool {
+  offsets = @corners.map(corner => (ratio(corner.0).sub(x), ratio(corner.1).sub(y)))
+  turns = List.filled_by(offsets.size, index => {
+    (one, other) = (offsets[index], offsets[(index + 1) % offsets.size])
+    one.0.mul(other.1).sub(one.1.mul(other.0)).top.sign()
+  })
+
+  not (turns.has(1) and turns.has(-1))
+}
+
 pub fn visible_fraction(light: Sheet, blockers: [Sheet], x: Ratio, y: Ratio) -> Text {
-  between = blockers.filter(blocker => 0 <= blocker.height <= light.height)
+  if blockers.any(blocker => blocker.height == 0 and blocker.covers(x, y)) { return "0" }
+  between = blockers.filter(blocker => 0 < blocker.height <= light.height)
   shapes = ([light] + between).map(sheet => edges_seen(sheet, light.height, x, y))
   share = uncovered_area(shapes).div(uncovered_area(shapes[..1])).reduced()
   if share.bottom == Integer.from_int(1) { "{share.top}" } else { "{share.top}/{share.bottom}" }
