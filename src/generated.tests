@@ -42,9 +42,7 @@ fn draw_blocker(edit rng: random.Rng, size: Int) -> Sheet {
       corners.push((between(edit rng, -size, size), between(edit rng, -size, size)))
     }
 
-    sheet = Sheet { height, corners }
-    _ = polygon_of(sheet) catch _ { continue }
-    return sheet
+    if model.is_convex(corners) { return Sheet { height, corners } }
   }
 }
 

@@ -129,3 +129,27 @@ pub fn visible_fraction(light: Sheet, blockers: [Sheet], x: Ratio, y: Ratio) -> 
   share = uncovered_area(shapes).div(uncovered_area(shapes[..1])).reduced()
   if share.bottom == Integer.from_int(1) { "{share.top}" } else { "{share.top}/{share.bottom}" }
 }
+
+// Whether a walk through the corners goes once around a convex shape. It only ever turns one way,
+// never doubles back, and changes between heading right and heading left just twice.
+pub fn is_convex(corners: [(Int, Int)]) -> Bool {
+  steps = List
+    .filled_by(corners.size, index => {
+      (from, to) = (corners[index], corners[(index + 1) % corners.size])
+      (i128(to.0) - from.0, i128(to.1) - from.1)
+    })
+    .filter(step => step != (0, 0))
+
+  var turns = Set<Bool>(), reversals = 0
+  for index, step in steps {
+    next = steps[(index + 1) % steps.size]
+    turn = step.0 * next.1 - step.1 * next.0
+    if turn != 0 { turns.add(turn > 0) }
+    if (step > (0, 0)) != (next > (0, 0)) {
+      if turn == 0 { return false }
+      reversals += 1
+    }
+  }
+
+  turns.size == 1 and reversals == 2
+}

@@ -1,3 +1,5 @@
+import random
+import ./model
 import ./whole { Whole }
 
 fn shape(corners: [(Int, Int)]) -> Polygon {
@@ -26,6 +28,29 @@ test "a dent, a bow tie, a star, a step back and a second lap are refused" {
   expect shape([(0, 0), (4, 0), (2, 0), (5, 0), (0, 4)]) fails :not_convex
   expect shape([(0, 0), (4, 0), (0, 4), (0, 0), (4, 0), (0, 4)]) fails :not_convex
   expect shape([(2, 0), (4, 0), (0, 4), (0, 0), (4, 0), (0, 4), (0, 0)]) fails :not_convex
+}
+
+fn is_accepted(corners: [(Int, Int)]) -> Bool {
+  _ = shape(corners) catch _ { return false }
+  true
+}
+
+test "four corners on a 3 by 3 grid are accepted just if the model calls them convex" {
+  for code in 0..Int(9).pow(4) {
+    corners = [1, 9, 81, 729].map(place => (code / place % 3, code / place / 3 % 3))
+    expect is_accepted(corners) == model.is_convex(corners)
+  }
+}
+
+test "a walk around an octagon is accepted just if the model calls it convex" (seed: u64) {
+  rim = [(1, 0), (2, 0), (3, 0), (4, 1), (4, 3), (3, 4), (2, 4), (1, 4), (0, 3), (0, 2), (0, 1)]
+  var rng = random.new(seed), at = 99 + rng.below(rim.size), corners = List<(Int, Int)>()
+  for _ in 0..12 {
+    at += rng.choice([-1, 0, 0, 1, 1, 1, 1, 1, 2, 2, 2, 3, 3, 4]) else panic("there are strides")
+    corners.push(if rng.below(20) == 0 { (2, 2) } else { rim[at % rim.size] })
+    expect is_accepted(corners) == model.is_convex(corners)
+    expect is_accepted(corners.reversed()) == model.is_convex(corners)
+  }
 }
 
 fn box(left: Int, bottom: Int, right: Int, top: Int) -> Polygon {
