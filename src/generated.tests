@@ -1,5 +1,6 @@
 // Tries the rules on generated scenes. Their numbers are small, so that edges often coincide.
 import random
+import ./drawn { between, draw_blocker, draw_light, light_height }
 import ./fraction { Fraction }
 import ./model { Sheet }
 import ./plane { Point }
@@ -7,43 +8,10 @@ import ./polygon { Polygon }
 import ./shadow { Blocker, Light }
 import ./whole { Whole }
 
-const light_height = 6
-
 type Trial { light: Sheet, blockers: List<Sheet>, x: Int, y: Int, divisor: Int }
-
-fn between(edit rng: random.Rng, low: Int, high: Int) -> Int { low + rng.below(high - low + 1) }
 
 fn polygon_of(sheet: Sheet) -> Polygon {
   Polygon(sheet.corners.map(((x, y)) => Point(Whole(x), Whole(y))))
-}
-
-// A rectangle, which is turned half of the time.
-fn draw_light(edit rng: random.Rng, size: Int) -> Sheet {
-  (x, y) = (between(edit rng, -2 * size, 0), between(edit rng, -2 * size, 0))
-  (run, rise) = (between(edit rng, 1, 2 * size), rng.below(2) * between(edit rng, -size, size))
-  length = between(edit rng, 1, 3)
-  (across, up) = (-rise * length, run * length)
-  corners: List<(Int, Int)> = [
-    (x, y),
-    (x + run, y + rise),
-    (x + run + across, y + rise + up),
-    (x + across, y + up),
-  ]
-  Sheet { height: light_height, corners }
-}
-
-// A convex shape with three to five corners, from below the floor to above the light.
-fn draw_blocker(edit rng: random.Rng, size: Int) -> Sheet {
-  height = between(edit rng, -1, light_height + 1)
-  count = between(edit rng, 3, 5)
-  loop {
-    var corners = List<(Int, Int)>()
-    for _ in 0..count {
-      corners.push((between(edit rng, -size, size), between(edit rng, -size, size)))
-    }
-
-    if model.is_convex(corners) { return Sheet { height, corners } }
-  }
 }
 
 fn draw_trial(edit rng: random.Rng, size: Int) -> Trial {
@@ -63,7 +31,8 @@ fn Trial.seen(self) -> Fraction {
 }
 
 fn Trial.modeled(self) -> Text {
-  model.visible_fraction(@light, @blockers, model.ratio(@x, @divisor), model.ratio(@y, @divisor))
+  (x, y) = (model.ratio(@x, @divisor), model.ratio(@y, @divisor))
+  "{model.visible_fraction(@light, @blockers, x, y)}"
 }
 
 test "the fraction matches the model's, in crowded scenes" (seed: u64, is_tiny: Bool) {
@@ -75,6 +44,13 @@ test "the fraction matches the model's, in crowded scenes" (seed: u64, is_tiny: 
 test "the fraction matches the model's, when products outgrow an i128" {
   var rng = random.new(each(1..=20))
   trial = draw_trial(edit rng, 1_000_000_000_000_000)
+  expect "{trial.seen()}" == trial.modeled()
+}
+
+test "the fraction matches the model's, at each size on the way there and beyond" {
+  bits = each(3..=58)
+  var rng = random.new(u64(bits))
+  trial = draw_trial(edit rng, 1 << bits)
   expect "{trial.seen()}" == trial.modeled()
 }
 

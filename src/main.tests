@@ -1,5 +1,7 @@
 // These tests run the real main on a simulated machine.
+import random
 import server/scenarios { CommandResult, run_command, start_command, write_file }
+import ./drawn
 
 // The blocker hides all of the light from x = 4 and y = 4 on, and none of it below -4 on either
 // axis.
@@ -32,6 +34,35 @@ test "map draws the regions, and image the fractions" with scenarios {
     expect run_command("map corner") == CommandResult { stdout: ".+#\n.++\n" }
     expect run_command("image corner")
       == CommandResult { stdout: "P2\n3 2\n65535\n65535\n32768\n0\n65535\n49151\n32768\n" }
+  })
+}
+
+test "fractions, map and image match the model on generated scene files" (seed: u64)
+    with scenarios {
+  var rng = random.new(seed)
+  file = drawn.draw_scene_file(edit rng)
+  var fractions = "", map = "", image = "P2\n{file.columns} {file.rows}\n65535\n"
+  for row in file.samples.chunks(file.columns) {
+    for sample in row {
+      (symbol, level) = match sample.visible.region() {
+        "shadow" => ("#", 0)
+        "lit" => (".", 65535)
+        else => ("+", sample.visible.nearest_level(65535).clamp(1, 65534))
+      }
+
+      fractions.add("{sample.line}\n")
+      map.add(symbol)
+      image.add("{level}\n")
+    }
+
+    map.add("\n")
+  }
+
+  with_tool(() => {
+    write_file("drawn", file.text)
+    expect run_command("fractions drawn") == CommandResult { stdout: fractions }
+    expect run_command("map drawn") == CommandResult { stdout: map }
+    expect run_command("image drawn") == CommandResult { stdout: image }
   })
 }
 

@@ -5,6 +5,13 @@ import big { Integer }
 // The bottom is positive. Nothing is reduced but the running totals.
 pub type Ratio { top: Integer, bottom: Integer }
 
+pub Ratio is Shown {
+  fn text(self) -> Text {
+    Ratio { top, bottom } = @reduced()
+    if bottom == Integer.from_int(1) { "{top}" } else { "{top}/{bottom}" }
+  }
+}
+
 pub fn ratio(top: Int, bottom: Int = 1) -> Ratio {
   Ratio { top: Integer.from_int(top), bottom: Integer.from_int(bottom) }
 }
@@ -21,6 +28,8 @@ fn Ratio.sub(self, other: Ratio) -> Ratio { @add(Ratio { ..other, top: other.top
 fn Ratio.mul(self, other: Ratio) -> Ratio {
   Ratio { top: @top.mul(other.top), bottom: @bottom.mul(other.bottom) }
 }
+
+pub fn Ratio.times(self, factor: Integer) -> Ratio { Ratio { ..self, top: @top.mul(factor) } }
 
 fn Ratio.div(self, other: Ratio) -> Ratio {
   @mul(Ratio { top: other.bottom.mul_int(other.top.sign()), bottom: other.top.abs() })
@@ -122,12 +131,20 @@ fn Sheet.covers(self, x: Ratio, y: Ratio) -> Bool {
   not (turns.has(1) and turns.has(-1))
 }
 
-pub fn visible_fraction(light: Sheet, blockers: [Sheet], x: Ratio, y: Ratio) -> Text {
-  if blockers.any(blocker => blocker.height == 0 and blocker.covers(x, y)) { return "0" }
+pub fn visible_fraction(light: Sheet, blockers: [Sheet], x: Ratio, y: Ratio) -> Ratio {
+  if blockers.any(blocker => blocker.height == 0 and blocker.covers(x, y)) { return ratio(0) }
   between = blockers.filter(blocker => 0 < blocker.height <= light.height)
   shapes = ([light] + between).map(sheet => edges_seen(sheet, light.height, x, y))
-  share = uncovered_area(shapes).div(uncovered_area(shapes[..1])).reduced()
-  if share.bottom == Integer.from_int(1) { "{share.top}" } else { "{share.top}/{share.bottom}" }
+  uncovered_area(shapes).div(uncovered_area(shapes[..1]))
+}
+
+pub fn Ratio.region(self) -> Str {
+  if @top.is_zero() { "shadow" } else if @top == @bottom { "lit" } else { "partial" }
+}
+
+// The nearest of the levels from 0 to `white`, where a half goes up.
+pub fn Ratio.nearest_level(self, white: Int) -> Int {
+  @top.mul_int(white).div_rounded(@bottom, :half_up)?.to_int() else panic("it's from 0 to 1")
 }
 
 // Whether a walk through the corners goes once around a convex shape. It only ever turns one way,
