@@ -2,6 +2,7 @@
 import random
 import server/scenarios { CommandResult, run_command, start_command, write_file }
 import ./drawn
+import ./model
 
 // The blocker hides all of the light from x = 4 and y = 4 on, and none of it below -4 on either
 // axis.
@@ -66,11 +67,11 @@ test "fractions, map and image match the model on generated scene files" (seed: 
   })
 }
 
-fn listing(lines: [Str]) -> CommandResult {
+fn listing(lines: [Text], samples: Int = 6) -> CommandResult {
   CommandResult {
     exit_code: if lines.is_empty() { 0 } else { 1 },
     stdout: lines.map(line => "{line}\n").join(""),
-    stderr: "the render disagrees at {lines.size} of 6 samples\n",
+    stderr: "the render disagrees at {lines.size} of {samples} samples\n",
   }
 }
 
@@ -95,6 +96,59 @@ test "check lists each kind of fault, unless it's within its tolerance" with sce
       == listing([false_shadow, leak])
     expect run_command("check corner render --tolerance 1 --partial-tolerance 0")
       == listing([too_bright, too_dark])
+  })
+}
+
+fn render_of(file: drawn.SceneFile, white: Int, levels: [Int], is_raw: Bool) -> List<u8> {
+  magic = if is_raw { "P5" } else { "P2" }
+  var bytes = "{magic} {file.columns} {file.rows} {white}\n".into_bytes()
+  for level in levels {
+    if not is_raw {
+      bytes.extend("{level} ")
+    } else if white < 256 {
+      bytes.push(u8(level))
+    } else {
+      bytes.put_be16(u16(level))
+    }
+  }
+
+  bytes
+}
+
+test "check lists and counts just the pixels that the model finds wrong" (seed: u64)
+    with scenarios {
+  var rng = random.new(seed)
+  file = drawn.draw_scene_file(edit rng)
+  white = [1, 12, 255, 256, 65535][rng.below(5)]
+
+  // The tolerances are in half levels, so that errors often fall just inside or outside them.
+  var command = "check drawn render", full = 0
+  if rng.below(2) == 0 {
+    full = rng.below(min(2 * white, 6) + 1)
+    command.add(" --tolerance {full}/{2 * white}")
+  }
+
+  var partial = full
+  if rng.below(2) == 0 {
+    partial = rng.below(min(2 * white, 6) + 1)
+    command.add(" --partial-tolerance {partial}/{2 * white}")
+  }
+
+  var levels = List<Int>(), wrong = List<Text>()
+  for sample in file.samples {
+    level = (sample.visible.nearest_level(white) + drawn.between(edit rng, -3, 3)).clamp(0, white)
+    levels.push(level)
+    halves = if sample.visible.region() == "partial" { partial } else { full }
+    if model.fault(sample.visible, level, white, model.ratio(halves, 2 * white)) is some(fault) {
+      wrong.push("{sample.line} {fault} {level}/{white}")
+    }
+  }
+
+  render = render_of(file, white, levels, is_raw: rng.below(2) == 0)
+  with_tool(() => {
+    write_file("drawn", file.text)
+    write_file("render", render)
+    expect run_command(command) == listing(wrong, file.samples.size)
   })
 }
 

@@ -147,6 +147,20 @@ pub fn Ratio.nearest_level(self, white: Int) -> Int {
   @top.mul_int(white).div_rounded(@bottom, :half_up)?.to_int() else panic("it's from 0 to 1")
 }
 
+// What's wrong with a pixel, unless it's less than a level from the fraction, or within the
+// tolerance.
+pub fn fault(visible: Ratio, level: Int, white: Int, tolerance: Ratio) -> Text? {
+  shown = ratio(level, white)
+  is_bright = visible.is_below(shown)
+  error = if is_bright { shown.sub(visible) } else { visible.sub(shown) }
+  if error.is_below(ratio(1, white)) or not tolerance.is_below(error) { return none }
+  match visible.region() {
+    "shadow" => "leak"
+    "lit" => "false-shadow"
+    else => if is_bright { "too-bright" } else { "too-dark" }
+  }
+}
+
 // Whether a walk through the corners goes once around a convex shape. It only ever turns one way,
 // never doubles back, and changes between heading right and heading left just twice.
 pub fn is_convex(corners: [(Int, Int)]) -> Bool {

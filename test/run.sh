@@ -25,5 +25,12 @@ echo '0 0 0,0 partial 3/4' | diff - out
 expect_exit 2 "$PROGRAM" fractions missing
 expect_text err 'no such file or folder'
 
+# A listing that was lost mustn't pass for a whole one.
+if [ -w /dev/full ]; then
+  printf 'P2 1 1 4 0' > render
+  expect_exit 3 sh -c '"$PROGRAM" check scene render > /dev/full'
+  expect_text err 'the output is incomplete'
+fi
+
 expect_exit 0 "$PROGRAM" --help
 expect_text out usage
