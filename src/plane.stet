@@ -18,6 +18,12 @@ Point is Shown {
   fn text(self) -> Text { "{Fraction(@x, @w)},{Fraction(@y, @w)}" }
 }
 
+// Whether the points are in the same place. `==` would also compare their denominators.
+pub fn Point.is_at(self, other: Point) -> Bool {
+  determinant(@x, @w, other.x, other.w).sign() == 0
+    and determinant(@y, @w, other.y, other.w).sign() == 0
+}
+
 // The line ax + by + c = 0. Its inner side is where that sum is positive.
 pub data Line { a: Whole, b: Whole, c: Whole }
 

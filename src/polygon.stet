@@ -78,15 +78,17 @@ pub table Flaw | message: Str {
 // The points may run either way around. A point that's repeated at once counts as one.
 pub fn Polygon.new(points: [Point]) -> Polygon {
   forward = outline(points)
-  turns_left = forward.any(corner => points.any(point => corner.onward.side(point) > 0))
-  turns_right = forward.any(corner => points.any(point => corner.onward.side(point) < 0))
-  if turns_left and turns_right { fail Flaw.not_convex }
-  if not turns_left and not turns_right { fail Flaw.no_area }
+  first = forward.first() else fail Flaw.no_area
+  is_clockwise = points.any(point => first.onward.side(point) < 0)
+  corners = if is_clockwise { outline(points.reversed()) } else { forward }
+  if corners.any(corner => points.any(point => corner.onward.side(point) < 0)) {
+    fail Flaw.not_convex
+  }
 
-  corners = if turns_left { forward } else { outline(points.reversed()) }
+  if not corners.any(corner => corners[0].onward.side(corner.point) > 0) { fail Flaw.no_area }
 
   // An outline that goes around twice would have twice the area.
-  if corners.any(one => corners.count(other => other.point == one.point) > 1) {
+  if corners.any(one => corners.count(other => other.point.is_at(one.point)) > 1) {
     fail Flaw.not_convex
   }
 
@@ -96,9 +98,13 @@ pub fn Polygon.new(points: [Point]) -> Polygon {
 fn outline(points: [Point]) -> List<Corner> {
   claim result.size == 0 or is_joined(result, result[0].point)
 
-  var ring = copy points
-  ring.dedup()
-  if ring.size > 1 and ring[0] == ring[ring.size - 1] { ring.truncate(ring.size - 1) }
+  var ring = List<Point>()
+  for point in points {
+    if ring.last() is some(last) and last.is_at(point) { continue }
+    ring.push(point)
+  }
+
+  if ring.size > 1 and ring[0].is_at(ring[ring.size - 1]) { ring.truncate(ring.size - 1) }
   List.filled_by(ring.size, at => Corner {
     point: ring[at],
     onward: plane.line_through(ring[at], ring[after(at, ring.size)]),

@@ -30,6 +30,14 @@ test "a dent, a bow tie, a star, a step back and a second lap are refused" {
   expect shape([(2, 0), (4, 0), (0, 4), (0, 0), (4, 0), (0, 4), (0, 0)]) fails :not_convex
 }
 
+test "a corner is repeated even if it's written with another denominator" {
+  triangle = [(0, 0), (4, 0), (0, 4)]
+  lap = triangle.map(((x, y)) => Point(Whole(x), Whole(y)))
+  again = triangle.map(((x, y)) => Point(Whole(2 * x), Whole(2 * y), Whole(2)))
+  expect Polygon(lap + again) fails :not_convex
+  expect Polygon(lap + [again[2], again[0]]) == Polygon(lap)
+}
+
 fn is_accepted(corners: [(Int, Int)]) -> Bool {
   _ = shape(corners) catch _ { return false }
   true
