@@ -18,8 +18,24 @@ Point is Shown {
   fn text(self) -> Text { "{Fraction(@x, @w)},{Fraction(@y, @w)}" }
 }
 
+// How far `to` is from `from` along each axis, times both their denominators.
+spec fn run(from: Point, to: Point) -> Int {
+  to.x.value() * from.w.value() - from.x.value() * to.w.value()
+}
+
+spec fn rise(from: Point, to: Point) -> Int {
+  to.y.value() * from.w.value() - from.y.value() * to.w.value()
+}
+
+pub spec fn coincide(one: Point, other: Point) -> Bool {
+  opaque
+  run(one, other) == 0 and rise(one, other) == 0
+}
+
 // Whether the points are in the same place. `==` would also compare their denominators.
 pub fn Point.is_at(self, other: Point) -> Bool {
+  claim result == coincide(self, other)
+
   determinant(@x, @w, other.x, other.w).sign() == 0
     and determinant(@y, @w, other.y, other.w).sign() == 0
 }
@@ -41,10 +57,22 @@ pub spec fn turn(from: Point, to: Point, point: Point) -> Int {
     + (from.x.value() * to.y.value() - from.y.value() * to.x.value()) * point.w.value()
 }
 
+// Positive if `to` is ahead of `from`, for someone who has the line's inner side on their left.
+pub spec fn Line.advance(self, from: Point, to: Point) -> Int {
+  opaque
+  @b.value() * run(from, to) - @a.value() * rise(from, to)
+}
+
+// Whether the line goes through one point and then the other, with its inner side on the left.
+pub spec fn Line.runs(self, from: Point, to: Point) -> Bool {
+  @at(from) == 0 and @at(to) == 0 and @advance(from, to) > 0
+}
+
 // Returns the line through two points, with its inner side on the left.
 pub fn line_through(from: Point, to: Point) -> Line {
   claim every point: Point { result.at(point) == turn(from, to, point) }
   claim result.at(from) == 0 and result.at(to) == 0
+  claim coincide(from, to) or result.advance(from, to) > 0
 
   Line {
     a: determinant(from.y, from.w, to.y, to.w),

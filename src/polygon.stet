@@ -2,7 +2,7 @@
 import ./fraction { Fraction }
 import ./plane { Line, Point, turn }
 
-part proofs/polygon
+part proofs/polygon, proofs/convex
 
 // Each corner keeps the line of the edge that leaves it. A cut then makes its new corners from two
 // of the scene's own lines, so the numbers don't grow however often a polygon is cut.
@@ -11,6 +11,7 @@ pub data Corner { point: Point, onward: Line }
 // The corners run counterclockwise.
 pub type Polygon { pub readonly corners: List<Corner> }
   claim @corners.size > 0 and is_joined(@corners, @corners[0].point)
+  claim is_convex(@corners)
 
 // Where an edge ends, on a path that goes through the corners and then on to `end`.
 pub spec fn edge_end(corners: [Corner], index: Int, end: Point) -> Point {
@@ -32,6 +33,26 @@ pub spec fn passes_around(corners: [Corner], end: Point, point: Point) -> Bool {
 // Whether no corner is on the line's outer side.
 pub spec fn are_within(corners: [Corner], line: Line) -> Bool {
   every corner in corners { line.at(corner.point) >= 0 }
+}
+
+// Whether each edge has a length, and has its line's inner side on the left.
+pub spec fn heads_forward(corners: [Corner], end: Point) -> Bool {
+  every index, corner in corners {
+    corner.onward.advance(corner.point, edge_end(corners, index, end)) > 0
+  }
+}
+
+// Whether each edge's line faces inward and has no corner outside it, and the shape isn't flat.
+pub spec fn is_convex(corners: [Corner]) -> Bool {
+  opaque
+  corners.size > 0
+    and heads_forward(corners, corners[0].point)
+    and (every corner in corners { are_within(corners, corner.onward) })
+    and any corner in corners { reaches_inside(corners, corner.onward) }
+}
+
+pub spec fn reaches_inside(corners: [Corner], line: Line) -> Bool {
+  any corner in corners { line.at(corner.point) > 0 }
 }
 
 // Whether the point is strictly inside the polygon.
@@ -77,6 +98,13 @@ pub table Flaw | message: Str {
 
 // The points may run either way around. A point that's repeated at once counts as one.
 pub fn Polygon.new(points: [Point]) -> Polygon {
+  // The polygon is the smallest convex one that has all the points, and goes around them once.
+  claim if succeeds {
+    are_apart(result.corners) and every corner in result.corners {
+      points.has(corner.point) and every point in points { corner.onward.at(point) >= 0 }
+    }
+  }
+
   forward = outline(points)
   first = forward.first() else fail Flaw.no_area
   is_clockwise = points.any(point => first.onward.side(point) < 0)
@@ -88,18 +116,46 @@ pub fn Polygon.new(points: [Point]) -> Polygon {
   if not corners.any(corner => corners[0].onward.side(corner.point) > 0) { fail Flaw.no_area }
 
   // An outline that goes around twice would have twice the area.
-  if corners.any(one => corners.count(other => other.point.is_at(one.point)) > 1) {
-    fail Flaw.not_convex
+  if repeats_a_corner(corners) { fail Flaw.not_convex }
+
+  prove every corner in corners {
+    every point in points { corner.onward.at(point) >= 0 }
   }
 
+  prove every corner in corners { are_within(corners, corner.onward) }
+  prove reaches_inside(corners, corners[0].onward)
+  prove corners.size > 1
+  prove heads_forward(corners, corners[0].point)
   Polygon { corners }
+}
+
+// Whether no two corners are in the same place.
+pub spec fn are_apart(corners: [Corner]) -> Bool {
+  every i, one in corners {
+    every j, other in corners { i == j or not plane.coincide(one.point, other.point) }
+  }
+}
+
+fn repeats_a_corner(corners: [Corner]) -> Bool {
+  claim result == not are_apart(corners)
+
+  any i, one in corners {
+    any j, other in corners { i != j and one.point.is_at(other.point) }
+  }
 }
 
 fn outline(points: [Point]) -> List<Corner> {
   claim result.size == 0 or is_joined(result, result[0].point)
+  claim every corner in result { points.has(corner.point) }
+  claim every index, corner in result {
+    end = edge_end(result, index, result[0].point)
+    plane.coincide(corner.point, end) or corner.onward.advance(corner.point, end) > 0
+  }
 
   var ring = List<Point>()
   for point in points {
+    invariant every kept in ring { points.has(kept) }
+
     if ring.last() is some(last) and last.is_at(point) { continue }
     ring.push(point)
   }
@@ -156,7 +212,10 @@ fn Polygon.clip(self, line: Line) -> Polygon? {
     invariant side == line.at(@corners[at].point).sign()
     invariant has_walked(self, start, step, at, kept)
     invariant is_clipped_so_far(self, line, kept, @corners[at].point)
+    invariant is_convex_so_far(self, line, kept, @corners[at].point)
+    invariant is_cut_or_whole(self, line, start, step, kept)
 
+    spec (index, before) = (at, kept)
     corner = @corners[at]
     at = after(at, @corners.size)
     next_side = line.side(@corners[at].point)
@@ -175,9 +234,12 @@ fn Polygon.clip(self, line: Line) -> Polygon? {
     }
 
     proof if side < 0 and next_side <= 0 { skip_corner(self, line, kept, corner.point, end) }
+    proof step_is_convex(self, line, index, before, kept)
+    proof step_is_cut_or_whole(self, line, start, step, before, kept)
     side = next_side
   }
 
+  proof part_is_convex(self, line, start, kept)
   part = Polygon { corners: kept }
   proof clip_is_exact(self, part, line)
   part
