@@ -32,6 +32,12 @@ pub spec fn coincide(one: Point, other: Point) -> Bool {
   run(one, other) == 0 and rise(one, other) == 0
 }
 
+// Whether `middle` is `part / all` of the way from `from` to `to`.
+pub spec fn is_part_way(from: Point, middle: Point, to: Point, part: Int, all: Int) -> Bool {
+  run(from, middle) * to.w.value() * all == run(from, to) * middle.w.value() * part
+    and rise(from, middle) * to.w.value() * all == rise(from, to) * middle.w.value() * part
+}
+
 // Whether the points are in the same place. `==` would also compare their denominators.
 pub fn Point.is_at(self, other: Point) -> Bool {
   claim result == coincide(self, other)
@@ -47,6 +53,11 @@ pub data Line { a: Whole, b: Whole, c: Whole }
 pub spec fn Line.at(self, point: Point) -> Int {
   opaque
   @a.value() * point.x.value() + @b.value() * point.y.value() + @c.value() * point.w.value()
+}
+
+// The projection of an edge on the floor is such a line, from a sample that's in line with it.
+pub spec fn Line.is_everywhere(self) -> Bool {
+  every point: Point { @at(point) == 0 }
 }
 
 // Positive if the point is to the left of someone who walks from `from` to `to`.

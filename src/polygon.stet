@@ -18,6 +18,8 @@ pub spec fn edge_end(corners: [Corner], index: Int, end: Point) -> Point {
   if 0 <= index + 1 < corners.size { corners[index + 1].point } else { end }
 }
 
+spec fn Polygon.end_of(self, index: Int) -> Point { edge_end(@corners, index, @corners[0].point) }
+
 // Whether each corner's line goes through both ends of its edge.
 pub spec fn is_joined(corners: [Corner], end: Point) -> Bool {
   every index, corner in corners {
@@ -61,20 +63,38 @@ pub spec fn Polygon.surrounds(self, point: Point) -> Bool {
   passes_around(@corners, @corners[0].point, point)
 }
 
+// Whether the point is inside the polygon or on its border. This goes by the corners' points alone.
+pub spec fn Polygon.covers(self, point: Point) -> Bool {
+  opaque
+  every index, corner in @corners { turn(corner.point, @end_of(index), point) >= 0 }
+}
+
+// The corners' lines enclose the same shape that their points do.
+pub proof fn edges_face_inward(polygon: Polygon, point: Point) {
+  claim polygon.covers(point) == every corner in polygon.corners { corner.onward.at(point) >= 0 }
+
+  prove every index, corner in polygon.corners {
+    turn(corner.point, polygon.end_of(index), point).sign() == corner.onward.at(point).sign()
+  } by {
+    edge_bounds_polygon(polygon, index)
+    plane.inner_side_is_left(corner.onward, corner.point, polygon.end_of(index), point)
+  }
+}
+
 // Whether the point is strictly inside the polygon, or else a line separates it from every corner.
 pub spec fn Polygon.is_off_border(self, point: Point) -> Bool {
   opaque
   @surrounds(point) or any line: Line { are_within(@corners, line) and line.at(point) < 0 }
 }
 
-// Whether the point is strictly inside the shape that has these edges.
+// Whether the point is inside the shape that has these edges, or on its border.
 pub spec fn is_inside(edges: [Line], point: Point) -> Bool {
-  every edge in edges { edge.at(point) > 0 }
+  every edge in edges { edge.at(point) >= 0 }
 }
 
-// Whether the point is on none of the lines.
+// Whether the point is on none of the lines, apart from those that every point is on.
 pub spec fn is_off(lines: [Line], point: Point) -> Bool {
-  every line in lines { line.at(point) != 0 }
+  every line in lines { line.at(point) != 0 or line.is_everywhere() }
 }
 
 // How many of the pieces have the point strictly inside them.
@@ -194,6 +214,7 @@ fn Polygon.leaves(self, line: Line) -> Bool { @corners.any(corner => line.side(c
 
 // Returns the part that's on the line's inner side, or none if that has no area.
 fn Polygon.clip(self, line: Line) -> Polygon? {
+  claim (result is not none) == reaches_inside(@corners, line)
   claim every point: Point {
     if @is_off_border(point) and line.at(point) != 0 {
       is_kept = @surrounds(point) and line.at(point) > 0
@@ -249,7 +270,9 @@ fn Polygon.clip(self, line: Line) -> Polygon? {
 // can be false of a polygon that narrowly misses one of the shape's corners.
 pub fn Polygon.is_clear_of(self, edges: [Line]) -> Bool {
   claim if result {
-    every point: Point { not (@surrounds(point) and is_inside(edges, point)) }
+    every point: Point {
+      not (@surrounds(point) and is_off(edges, point) and is_inside(edges, point))
+    }
   }
 
   proof inside_is_never_cut_off(self)

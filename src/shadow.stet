@@ -4,6 +4,8 @@ import ./plane { Line, Point }
 import ./polygon { Polygon, holders, tiles }
 import ./whole { Whole }
 
+part proofs/shadow
+
 pub data Light { height: Whole, outline: Polygon } where height.sign() > 0
 pub data Blocker { height: Whole, outline: Polygon }
 
@@ -71,18 +73,42 @@ spec fn sees(light: Light, blockers: [Blocker], sample: Point, target: Point) ->
 
 spec fn hides(blocker: Blocker, light: Light, sample: Point, target: Point) -> Bool {
   0 <= blocker.height.value() <= light.height.value() and every corner in blocker.outline.corners {
-    ray_side(corner.onward, blocker.height.value(), light.height.value(), sample, target) > 0
+    ray_side(corner.onward, blocker.height.value(), light.height.value(), sample, target) >= 0
+  }
+}
+
+// `hides` goes by a blocker's lines. This says what that means for its corners: a blocker hides the
+// target just if it covers `hit`, which is where the ray gets to its height.
+pub proof fn a_blocker_hides_what_it_covers(
+  blocker: Blocker,
+  light: Light,
+  sample: Point,
+  target: Point,
+  hit: Point,
+) {
+  spec (height, light_height) = (blocker.height.value(), light.height.value())
+
+  require 0 <= height <= light_height, plane.is_part_way(sample, hit, target, height, light_height)
+
+  claim hides(blocker, light, sample, target) == blocker.outline.covers(hit)
+
+  polygon.edges_face_inward(blocker.outline, hit)
+  prove every edge: Line {
+    ray_side(edge, height, light_height, sample, target).sign() == edge.at(hit).sign()
+  } by {
+    ray_passes_on_same_side(edge, height, light_height, sample, target, hit)
   }
 }
 
 // Whether the target is off the light's border, and its ray meets no line of a blocker's edge.
+// Edges on the floor don't count, since all of a sample's rays may meet one.
 spec fn is_off_borders(light: Light, blockers: [Blocker], sample: Point, target: Point) -> Bool {
   light.outline.is_off_border(target)
     and every blocker in blockers { not grazes(blocker, light, sample, target) }
 }
 
 spec fn grazes(blocker: Blocker, light: Light, sample: Point, target: Point) -> Bool {
-  0 <= blocker.height.value() <= light.height.value() and any corner in blocker.outline.corners {
+  0 < blocker.height.value() <= light.height.value() and any corner in blocker.outline.corners {
     ray_side(corner.onward, blocker.height.value(), light.height.value(), sample, target) == 0
   }
 }
@@ -94,7 +120,7 @@ fn project_outline(blocker: Blocker, light: Light, sample: Point) -> List<Line> 
   }
 
   claim every target: Point {
-    polygon.is_off(result, target) != grazes(blocker, light, sample, target)
+    polygon.is_off(result, target) or grazes(blocker, light, sample, target)
   }
 
   blocker.outline.corners.map(
@@ -121,6 +147,11 @@ fn project(edge: Line, height: Whole, light_height: Whole, sample: Point) -> Lin
     result.at(target) == ray_side(edge, height.value(), light_height.value(), sample, target)
   }
 
+  claim if height.value() == 0 and light_height.value() > 0 {
+    every target: Point { result.at(target).sign() == edge.at(sample).sign() }
+  }
+
+  proof rays_start_at_the_sample(edge, light_height.value(), sample)
   scale = height.mul(sample.w)
   offset = edge.a.mul(sample.x).add(edge.b.mul(sample.y)).mul(light_height.sub(height))
   Line {

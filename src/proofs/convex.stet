@@ -1,8 +1,6 @@
 // Why the part of a convex polygon that a cut keeps is convex too.
 part of polygon
 
-spec fn Polygon.end_of(self, index: Int) -> Point { edge_end(@corners, index, @corners[0].point) }
-
 // The corner that's this many steps from the first, on the first lap or the second.
 spec fn Polygon.wrapped(self, steps: Int) -> Int {
   if steps < @corners.size { steps } else { steps - @corners.size }
@@ -51,7 +49,7 @@ spec fn is_convex_so_far(polygon: Polygon, line: Line, kept: [Corner], end: Poin
     }
 }
 
-proof fn edge_faces_inward(polygon: Polygon, index: Int) {
+proof fn edge_bounds_polygon(polygon: Polygon, index: Int) {
   require 0 <= index < polygon.corners.size
   claim polygon.corners[index].onward.runs(polygon.corners[index].point, polygon.end_of(index))
   claim are_within(polygon.corners, polygon.corners[index].onward)
@@ -78,7 +76,7 @@ proof fn step_is_convex(
 
   corner = polygon.corners[index]
   end = polygon.end_of(index)
-  edge_faces_inward(polygon, index)
+  edge_bounds_polygon(polygon, index)
   unfold is_convex_so_far(polygon, line, before, corner.point)
   unfold is_convex_so_far(polygon, line, kept, end)
   if line.at(corner.point) >= 0 and line.at(end) >= 0 { add_forward_edge(before, corner, end) }
@@ -113,12 +111,12 @@ proof fn cut_runs_forward(polygon: Polygon, line: Line, index: Int, exit: Point,
   claim line.advance(exit, entry) > 0
 
   corners = polygon.corners
-  edge_faces_inward(polygon, index)
+  edge_bounds_polygon(polygon, index)
   if corners.find_where(
     corner => corner.onward.at(exit) == 0 and plane.veer(corner.onward, line) > 0
   ) is some(leaving) {
     outward = corners[leaving].onward
-    edge_faces_inward(polygon, leaving)
+    edge_bounds_polygon(polygon, leaving)
     no_line_holds_a_polygon(polygon, outward, line)
     if corners.find_where(corner => line.at(corner.point) > 0) is some(inner)
         and corners.find_where(corner => outward.at(corner.point) != 0) is some(off) {
@@ -145,7 +143,7 @@ proof fn no_line_holds_a_polygon(polygon: Polygon, line: Line, other: Line) {
   if corners.find_where(corner => reaches_inside(corners, corner.onward)) is some(base)
       and corners.find_where(corner => corners[base].onward.at(corner.point) > 0) is some(tip) {
     (from, to) = (corners[base].point, polygon.end_of(base))
-    edge_faces_inward(polygon, base)
+    edge_bounds_polygon(polygon, base)
     plane.inner_side_is_left(corners[base].onward, from, to, corners[tip].point)
     plane.no_line_holds_a_triangle(line, other, from, to, corners[tip].point)
   }
