@@ -1,4 +1,5 @@
 // Exact fractions, always in their lowest terms.
+import ./rational { Rational }
 import ./whole { Whole }
 
 pub type Fraction { pub readonly numerator: Whole, pub readonly denominator: Whole }
@@ -13,6 +14,8 @@ Fraction is Shown {
 pub spec fn Fraction.top(self) -> Int { @numerator.value() }
 pub spec fn Fraction.bottom(self) -> Int { @denominator.value() }
 
+pub spec fn Fraction.value(self) -> Rational { rational.ratio(@top(), @bottom()) }
+
 // Whether the fraction's value is `top` divided by `bottom`.
 pub spec fn Fraction.is_ratio(self, top: Int, bottom: Int) -> Bool {
   @top() * bottom == top * @bottom()
@@ -21,6 +24,9 @@ pub spec fn Fraction.is_ratio(self, top: Int, bottom: Int) -> Bool {
 pub fn Fraction.new(numerator: Whole, denominator: Whole) -> Fraction {
   require denominator.sign() > 0
   claim result.is_ratio(numerator.value(), denominator.value())
+  claim result.value() == rational.ratio(numerator.value(), denominator.value()) by {
+    rational.ratios_are_equal(result.top(), result.bottom(), numerator.value(), denominator.value())
+  }
 
   common = numerator.gcd(denominator)
   Fraction { numerator: numerator.exact_div(common), denominator: denominator.exact_div(common) }
@@ -55,6 +61,8 @@ pub fn Fraction.add(self, other: Fraction) -> Fraction {
     @bottom() * other.bottom(),
   )
 
+  claim result.value() == @value().plus(other.value()) by { sum_has_value(self, other, result) }
+
   // Only a factor of both denominators can cancel (Knuth, volume 2, 4.5.1). So adding a short term
   // to a long sum never takes the greatest common divisor of two long numbers.
   common = @denominator.gcd(other.denominator)
@@ -66,6 +74,17 @@ pub fn Fraction.add(self, other: Fraction) -> Fraction {
     numerator: sum.exact_div(canceled),
     denominator: own_part.mul(other.denominator.exact_div(canceled)),
   }
+}
+
+proof fn sum_has_value(one: Fraction, other: Fraction, sum: Fraction) {
+  spec top = one.top() * other.bottom() + other.top() * one.bottom()
+
+  require sum.is_ratio(top, one.bottom() * other.bottom())
+
+  claim sum.value() == one.value().plus(other.value())
+
+  rational.ratios_add(one.top(), one.bottom(), other.top(), other.bottom())
+  rational.ratios_are_equal(sum.top(), sum.bottom(), top, one.bottom() * other.bottom())
 }
 
 pub fn Fraction.div(self, divisor: Fraction) -> Fraction {

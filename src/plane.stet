@@ -1,8 +1,9 @@
 // Exact points and lines in a horizontal plane.
 import ./fraction { Fraction }
+import ./rational { Rational, ratio }
 import ./whole { Whole }
 
-part proofs/plane
+part proofs/plane, proofs/triangles
 
 // The point (x / w, y / w). With one denominator that's never reduced, geometry needs no division.
 pub type Point { pub readonly x: Whole, pub readonly y: Whole, pub readonly w: Whole }
@@ -145,8 +146,18 @@ pub fn Line.crossing(self, other: Line) -> Point {
   if w.sign() < 0 { Point(x.neg(), y.neg(), w.neg()) } else { Point(x, y, w) }
 }
 
-// Returns the signed area of the triangle that the origin makes with two points.
+// The signed area of the triangle that the origin makes with two points.
+pub spec fn swept(from: Point, to: Point) -> Rational {
+  opaque
+  ratio(
+    from.x.value() * to.y.value() - from.y.value() * to.x.value(),
+    2 * from.w.value() * to.w.value(),
+  )
+}
+
 pub fn swept_area(from: Point, to: Point) -> Fraction {
+  claim result.value() == swept(from, to)
+
   Fraction(determinant(from.x, from.y, to.x, to.y), from.w.mul(to.w).mul(Whole(2)))
 }
 

@@ -1,8 +1,9 @@
 // Convex polygons, and the area that they enclose.
 import ./fraction { Fraction }
 import ./plane { Line, Point, turn }
+import ./rational { Rational }
 
-part proofs/polygon, proofs/convex
+part proofs/polygon, proofs/convex, proofs/area
 
 // Each corner keeps the line of the edge that leaves it. A cut then makes its new corners from two
 // of the scene's own lines, so the numbers don't grow however often a polygon is cut.
@@ -197,9 +198,26 @@ pub fn Polygon.is_rectangle(self) -> Bool {
     and [1, 2, 3].all(at => @corners[at - 1].onward.is_perpendicular_to(@corners[at].onward))
 }
 
+// The shoelace formula, for a path that goes through the corners and then on to `end`.
+pub spec fn shoelace(corners: [Corner], end: Point) -> Rational {
+  last = corners.last() else return rational.zero()
+  shoelace(corners[..corners.size - 1], last.point).plus(plane.swept(last.point, end))
+}
+
+// The area, as claims name it.
+pub spec fn Polygon.measure(self) -> Rational {
+  opaque
+  shoelace(@corners, @corners[0].point)
+}
+
 pub fn Polygon.area(self) -> Fraction {
+  claim result.value() == @measure()
+  claim result.top() > 0 by { area_is_positive(self) }
+
   var total = fraction.of_int(0)
   for index, corner in @corners {
+    invariant total.value() == shoelace(@corners[..index], @end_of(index - 1))
+
     total = total.add(plane.swept_area(corner.point, @corners[after(index, @corners.size)].point))
   }
 

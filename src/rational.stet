@@ -1,0 +1,138 @@
+// The rational numbers that claims about areas are written in. None of this is built.
+
+// It's in its lowest terms, so `==` compares values.
+pub spec type Rational { pub readonly top: Int, pub readonly bottom: Int }
+  claim @bottom > 0 and lowest_terms(@top, @bottom) == (@top, @bottom)
+
+// Euclid's algorithm, whose steps depend only on the value.
+spec fn lowest_terms(top: Int, bottom: Int) -> (Int, Int) {
+  opaque
+
+  require bottom > 0
+  decreases bottom
+  claim result.1 > 0 and result.0 * bottom == top * result.1
+
+  (units, rest) = (top.floor_div(bottom), top.floor_mod(bottom))
+  if rest == 0 { return (units, 1) }
+  inverse = lowest_terms(bottom, rest)
+  (units * inverse.0 + inverse.1, inverse.0)
+}
+
+proof fn floors_are_ordered(a: Int, b: Int, c: Int, d: Int) {
+  require b > 0, d > 0, a * d <= c * b
+  claim a.floor_div(b) <= c.floor_div(d)
+
+  prove a.floor_div(b) * d * b <= c * b
+  prove a.floor_div(b) * d <= c
+}
+
+proof fn lowest_terms_are_unique(a: Int, b: Int, c: Int, d: Int) {
+  require b > 0, d > 0, a * d == c * b
+  decreases b
+  claim lowest_terms(a, b) == lowest_terms(c, d)
+
+  floors_are_ordered(a, b, c, d)
+  floors_are_ordered(c, d, a, b)
+  prove a.floor_mod(b) * d == c.floor_mod(d) * b
+
+  unfold lowest_terms(a, b)
+  unfold lowest_terms(c, d)
+  if a.floor_mod(b) > 0 {
+    lowest_terms_are_unique(b, a.floor_mod(b), d, c.floor_mod(d))
+  }
+}
+
+pub spec fn ratio(top: Int, bottom: Int) -> Rational {
+  opaque
+
+  require bottom > 0
+  claim result.is_ratio(top, bottom) and result.top.sign() == top.sign()
+
+  terms = lowest_terms(top, bottom)
+  lowest_terms_are_unique(top, bottom, terms.0, terms.1)
+  Rational { top: terms.0, bottom: terms.1 }
+}
+
+pub spec fn Rational.is_ratio(self, top: Int, bottom: Int) -> Bool {
+  @top * bottom == top * @bottom
+}
+
+pub proof fn ratio_is_unique(value: Rational, top: Int, bottom: Int) {
+  require bottom > 0, value.is_ratio(top, bottom)
+  claim value == ratio(top, bottom)
+
+  lowest_terms_are_unique(value.top, value.bottom, top, bottom)
+}
+
+pub proof fn ratios_are_equal(a: Int, b: Int, c: Int, d: Int) {
+  require b > 0, d > 0, a * d == c * b
+  claim ratio(a, b) == ratio(c, d)
+
+  lowest_terms_are_unique(a, b, c, d)
+}
+
+pub spec fn zero() -> Rational {
+  opaque
+
+  claim result.top == 0
+
+  ratio(0, 1)
+}
+
+pub spec fn Rational.plus(self, other: Rational) -> Rational {
+  opaque
+  ratio(@top * other.bottom + other.top * @bottom, @bottom * other.bottom)
+}
+
+pub proof fn ratios_add(a: Int, b: Int, c: Int, d: Int) {
+  require b > 0, d > 0
+  claim ratio(a, b).plus(ratio(c, d)) == ratio(a * d + c * b, b * d)
+
+  (x, y) = (ratio(a, b), ratio(c, d))
+  ratios_are_equal(x.top * y.bottom + y.top * x.bottom, x.bottom * y.bottom, a * d + c * b, b * d)
+}
+
+pub proof fn tops_add(a: Int, b: Int, bottom: Int) {
+  require bottom > 0
+  claim ratio(a, bottom).plus(ratio(b, bottom)) == ratio(a + b, bottom)
+
+  ratios_add(a, bottom, b, bottom)
+  ratios_are_equal(a * bottom + b * bottom, bottom * bottom, a + b, bottom)
+}
+
+pub proof fn plus_commutes(x: Rational, y: Rational) { claim x.plus(y) == y.plus(x) }
+
+pub proof fn plus_associates(x: Rational, y: Rational, z: Rational) {
+  claim x.plus(y).plus(z) == x.plus(y.plus(z))
+
+  ratio_is_unique(x, x.top, x.bottom)
+  ratio_is_unique(z, z.top, z.bottom)
+  ratios_add(x.top * y.bottom + y.top * x.bottom, x.bottom * y.bottom, z.top, z.bottom)
+  ratios_add(x.top, x.bottom, y.top * z.bottom + z.top * y.bottom, y.bottom * z.bottom)
+}
+
+pub proof fn zero_adds_nothing(x: Rational, nothing: Rational) {
+  require nothing.top == 0
+  claim x.plus(nothing) == x and nothing.plus(x) == x
+
+  ratio_is_unique(x, x.top * nothing.bottom + nothing.top * x.bottom, x.bottom * nothing.bottom)
+  plus_commutes(x, nothing)
+}
+
+pub proof fn plus_cancels(x: Rational, y: Rational, common: Rational) {
+  require common.plus(x) == y.plus(common)
+  claim x == y
+
+  opposite = ratio(-common.top, common.bottom)
+  prove opposite.plus(common).top == 0
+  plus_commutes(y, common)
+  plus_associates(opposite, common, x)
+  plus_associates(opposite, common, y)
+  zero_adds_nothing(x, opposite.plus(common))
+  zero_adds_nothing(y, opposite.plus(common))
+}
+
+pub proof fn plus_keeps_sign(x: Rational, y: Rational) {
+  require x.top >= 0, y.top >= 0
+  claim x.plus(y).top.sign() == max(x.top, y.top).sign()
+}
