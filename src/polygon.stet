@@ -233,6 +233,7 @@ fn Polygon.leaves(self, line: Line) -> Bool { @corners.any(corner => line.side(c
 // Returns the part that's on the line's inner side, or none if that has no area.
 fn Polygon.clip(self, line: Line) -> Polygon? {
   claim (result is not none) == reaches_inside(@corners, line)
+  claim if result is some(part) { has_inner_area(part, self, line) }
   claim every point: Point {
     if @is_off_border(point) and line.at(point) != 0 {
       is_kept = @surrounds(point) and line.at(point) > 0
@@ -253,6 +254,7 @@ fn Polygon.clip(self, line: Line) -> Polygon? {
     invariant is_clipped_so_far(self, line, kept, @corners[at].point)
     invariant is_convex_so_far(self, line, kept, @corners[at].point)
     invariant is_cut_or_whole(self, line, start, step, kept)
+    invariant is_measured_so_far(self, line, start, step, kept, @corners[at].point)
 
     spec (index, before) = (at, kept)
     corner = @corners[at]
@@ -275,13 +277,31 @@ fn Polygon.clip(self, line: Line) -> Polygon? {
     proof if side < 0 and next_side <= 0 { skip_corner(self, line, kept, corner.point, end) }
     proof step_is_convex(self, line, index, before, kept)
     proof step_is_cut_or_whole(self, line, start, step, before, kept)
+    proof step_is_measured(self, line, start, step, before, kept)
     side = next_side
   }
 
   proof part_is_convex(self, line, start, kept)
   part = Polygon { corners: kept }
   proof clip_is_exact(self, part, line)
+  proof part_is_measured(self, line, start, part)
   part
+}
+
+// The two parts that a line cuts a polygon into have the polygon's area between them.
+pub proof fn a_cut_keeps_the_area(
+  polygon: Polygon,
+  line: Line,
+  flipped: Line,
+  inside: Polygon,
+  outside: Polygon,
+) {
+  require every point: Point { flipped.at(point) == -line.at(point) }
+  claim if polygon.clip(line) returns some(inside) and polygon.clip(flipped) returns some(outside) {
+    outside.measure().plus(inside.measure()) == polygon.measure()
+  } by {
+    parts_add_up(polygon, line, flipped, inside, outside)
+  }
 }
 
 // Whether one of a shape's edges has the whole polygon outside it. This is only a quick test, which

@@ -111,6 +111,16 @@ pub proof fn plus_associates(x: Rational, y: Rational, z: Rational) {
   ratios_add(x.top, x.bottom, y.top * z.bottom + z.top * y.bottom, y.bottom * z.bottom)
 }
 
+pub proof fn pairs_regroup(a: Rational, b: Rational, c: Rational, d: Rational) {
+  claim a.plus(b).plus(c.plus(d)) == a.plus(c).plus(b.plus(d))
+
+  plus_associates(a.plus(b), c, d)
+  plus_associates(a, b, c)
+  plus_commutes(b, c)
+  plus_associates(a, c, b)
+  plus_associates(a.plus(c), b, d)
+}
+
 pub proof fn zero_adds_nothing(x: Rational, nothing: Rational) {
   require nothing.top == 0
   claim x.plus(nothing) == x and nothing.plus(x) == x

@@ -1,4 +1,4 @@
-// Why a polygon's area is positive.
+// Why a polygon's area is positive, and why a cut neither loses area nor adds any.
 part of polygon
 
 // The area of the triangles that the apex makes with each edge of a path.
@@ -83,5 +83,236 @@ pub proof fn area_is_positive(polygon: Polygon) {
     prove polygon.covers(apex)
     any_apex_gives_area(polygon, apex)
     fan_is_positive(apex, corners, corners[0].point, base)
+  }
+}
+
+// The part of a fan that's inside the line, for this many edges from the polygon's first corner.
+spec fn inner_fan(polygon: Polygon, line: Line, apex: Point, edges: Int) -> Rational {
+  if not (0 < edges <= 2 * polygon.corners.size) { return rational.zero() }
+  inner_fan(polygon, line, apex, edges - 1)
+    .plus(inner_blade(polygon, line, apex, polygon.wrapped(edges - 1)))
+}
+
+spec fn inner_blade(polygon: Polygon, line: Line, apex: Point, index: Int) -> Rational {
+  require 0 <= index < polygon.corners.size
+
+  plane.inner_triangle(line, apex, polygon.corners[index].point, polygon.end_of(index))
+}
+
+// The fan of the edges that a clip has finished.
+spec fn kept_fan(line: Line, apex: Point, kept: [Corner], end: Point) -> Rational {
+  if line.at(end) < 0 and kept.last() is some(last) {
+    fan(apex, kept[..kept.size - 1], last.point)
+  } else {
+    fan(apex, kept, end)
+  }
+}
+
+// Whether a clip has kept just the inner part of each triangle that it has passed. With the apex
+// on the line, the new edge adds nothing.
+spec fn is_measured_so_far(
+  polygon: Polygon,
+  line: Line,
+  start: Int,
+  steps: Int,
+  kept: [Corner],
+  end: Point,
+) -> Bool {
+  opaque
+  every apex: Point {
+    if line.at(apex) == 0 {
+      inner_fan(polygon, line, apex, start).plus(kept_fan(line, apex, kept, end))
+        == inner_fan(polygon, line, apex, start + steps)
+    }
+  }
+}
+
+proof fn fan_grows(apex: Point, path: [Corner], corner: Corner, end: Point) {
+  claim fan(apex, path + [corner], end)
+    == fan(apex, path, corner.point).plus(plane.triangle(apex, corner.point, end))
+}
+
+proof fn step_keeps_inner_triangle(
+  line: Line,
+  apex: Point,
+  corner: Corner,
+  end: Point,
+  before: [Corner],
+  kept: [Corner],
+) {
+  require is_step(line, corner, end, before, kept), corner.onward.runs(corner.point, end)
+  require line.at(apex) == 0, not line.is_everywhere()
+  require line.at(corner.point) >= 0 or (before.last() is some(exit) and line.at(exit.point) == 0)
+  claim kept_fan(line, apex, kept, end) == kept_fan(line, apex, before, corner.point)
+    .plus(plane.inner_triangle(line, apex, corner.point, end))
+
+  so_far = kept_fan(line, apex, before, corner.point)
+  rational.zero_adds_nothing(so_far, rational.zero())
+  if line.crosses(corner.onward, corner.point, end) {
+    plane.crossing_ends_inner_triangle(
+      line,
+      corner.onward,
+      apex,
+      corner.point,
+      kept[kept.size - 1].point,
+      end,
+    )
+  } else {
+    unfold plane.inner_triangle(line, apex, corner.point, end)
+  }
+
+  if line.at(corner.point) >= 0 {
+    fan_grows(apex, before, corner, if line.at(end) >= 0 { end } else { kept[kept.size - 1].point })
+  }
+
+  if line.at(corner.point) < 0 and line.at(end) >= 0 {
+    exit = before[before.size - 1].point
+    entry = if line.at(end) == 0 { end } else { kept[kept.size - 1].point }
+    plane.triangle_is_flat(line, apex, exit, entry)
+    rational.zero_adds_nothing(so_far, plane.triangle(apex, exit, entry))
+    prove fan(apex, before, entry) == so_far
+    fan_grows(apex, before, kept[kept.size - 1], end)
+  }
+}
+
+proof fn step_is_measured(
+  polygon: Polygon,
+  line: Line,
+  start: Int,
+  steps: Int,
+  before: [Corner],
+  kept: [Corner],
+) {
+  spec index = polygon.wrapped(start + steps)
+
+  require 0 <= start < polygon.corners.size, 0 <= steps < polygon.corners.size
+  require reaches_inside(polygon.corners, line)
+  require is_step(line, polygon.corners[index], polygon.end_of(index), before, kept)
+  require is_convex_so_far(polygon, line, before, polygon.corners[index].point)
+  require is_measured_so_far(polygon, line, start, steps, before, polygon.corners[index].point)
+
+  claim is_measured_so_far(polygon, line, start, steps + 1, kept, polygon.end_of(index))
+
+  (corner, end) = (polygon.corners[index], polygon.end_of(index))
+  edge_bounds_polygon(polygon, index)
+  unfold is_convex_so_far(polygon, line, before, corner.point)
+  unfold is_measured_so_far(polygon, line, start, steps, before, corner.point)
+  prove every apex: Point {
+    if line.at(apex) == 0 {
+      inner_fan(polygon, line, apex, start).plus(kept_fan(line, apex, kept, end))
+        == inner_fan(polygon, line, apex, start + steps + 1)
+    }
+  } by {
+    step_keeps_inner_triangle(line, apex, corner, end, before, kept)
+    rational.plus_associates(
+      inner_fan(polygon, line, apex, start),
+      kept_fan(line, apex, before, corner.point),
+      inner_blade(polygon, line, apex, index),
+    )
+  }
+}
+
+proof fn second_lap_repeats_first(polygon: Polygon, line: Line, apex: Point, edges: Int) {
+  spec lap = inner_fan(polygon, line, apex, polygon.corners.size)
+
+  require 0 <= edges <= polygon.corners.size
+
+  claim inner_fan(polygon, line, apex, edges + polygon.corners.size)
+    == lap.plus(inner_fan(polygon, line, apex, edges))
+
+  if edges > 0 {
+    second_lap_repeats_first(polygon, line, apex, edges - 1)
+    rational.plus_associates(
+      lap,
+      inner_fan(polygon, line, apex, edges - 1),
+      inner_blade(polygon, line, apex, edges - 1),
+    )
+  } else {
+    rational.zero_adds_nothing(lap, rational.zero())
+  }
+}
+
+// Whether the part has as much area as the polygon has inside the line, measured from any apex on
+// the line. If the line cuts the polygon, then one of the part's corners is such an apex.
+spec fn has_inner_area(part: Polygon, polygon: Polygon, line: Line) -> Bool {
+  opaque
+  (are_within(polygon.corners, line) or any corner in part.corners { line.at(corner.point) == 0 })
+    and every apex: Point {
+      if line.at(apex) == 0 {
+        part.measure() == inner_fan(polygon, line, apex, polygon.corners.size)
+      }
+    }
+}
+
+proof fn part_is_measured(polygon: Polygon, line: Line, start: Int, part: Polygon) {
+  spec (size, first) = (polygon.corners.size, part.corners[0].point)
+
+  require 0 <= start < size, are_within(part.corners, line)
+  require is_cut_or_whole(polygon, line, start, size, part.corners)
+  require is_measured_so_far(polygon, line, start, size, part.corners, first)
+
+  claim has_inner_area(part, polygon, line)
+
+  unfold is_cut_or_whole(polygon, line, start, size, part.corners)
+  unfold is_measured_so_far(polygon, line, start, size, part.corners, first)
+  prove every apex: Point {
+    if line.at(apex) == 0 { part.measure() == inner_fan(polygon, line, apex, size) }
+  } by {
+    any_apex_gives_area(part, apex)
+    second_lap_repeats_first(polygon, line, apex, start)
+    rational.plus_cancels(
+      part.measure(),
+      inner_fan(polygon, line, apex, size),
+      inner_fan(polygon, line, apex, start),
+    )
+  }
+}
+
+proof fn sides_share_fan(polygon: Polygon, line: Line, flipped: Line, apex: Point, edges: Int) {
+  require every point: Point { flipped.at(point) == -line.at(point) }
+  require line.at(apex) == 0, not line.is_everywhere(), 0 <= edges <= polygon.corners.size
+  claim inner_fan(polygon, line, apex, edges).plus(inner_fan(polygon, flipped, apex, edges))
+    == fan(apex, polygon.corners[..edges], polygon.end_of(edges - 1))
+
+  if edges > 0 {
+    index = edges - 1
+    sides_share_fan(polygon, line, flipped, apex, index)
+    plane.sides_share_triangle(
+      line,
+      flipped,
+      apex,
+      polygon.corners[index].point,
+      polygon.end_of(index),
+    )
+    rational.pairs_regroup(
+      inner_fan(polygon, line, apex, index),
+      inner_blade(polygon, line, apex, index),
+      inner_fan(polygon, flipped, apex, index),
+      inner_blade(polygon, flipped, apex, index),
+    )
+  } else {
+    rational.zero_adds_nothing(rational.zero(), rational.zero())
+  }
+}
+
+proof fn parts_add_up(
+  polygon: Polygon,
+  line: Line,
+  flipped: Line,
+  inside: Polygon,
+  outside: Polygon,
+) {
+  require every point: Point { flipped.at(point) == -line.at(point) }
+  require reaches_inside(polygon.corners, flipped)
+  require has_inner_area(inside, polygon, line), has_inner_area(outside, polygon, flipped)
+  claim outside.measure().plus(inside.measure()) == polygon.measure()
+
+  unfold has_inner_area(inside, polygon, line)
+  unfold has_inner_area(outside, polygon, flipped)
+  rational.plus_commutes(inside.measure(), outside.measure())
+  if inside.corners.find_where(corner => line.at(corner.point) == 0) is some(index) {
+    apex = inside.corners[index].point
+    any_apex_gives_area(polygon, apex)
+    sides_share_fan(polygon, line, flipped, apex, polygon.corners.size)
   }
 }
