@@ -91,6 +91,10 @@ pub fn Fraction.div(self, divisor: Fraction) -> Fraction {
   require divisor.numerator.sign() > 0
   claim result.is_ratio(@top() * divisor.bottom(), @bottom() * divisor.top())
 
+  claim result.value() == @value().over(divisor.value()) by {
+    quotient_has_value(self, divisor, result)
+  }
+
   // Canceling first keeps each greatest common divisor quick when the divisor is short.
   tops = Fraction(@numerator, divisor.numerator)
   bottoms = Fraction(divisor.denominator, @denominator)
@@ -98,6 +102,31 @@ pub fn Fraction.div(self, divisor: Fraction) -> Fraction {
     numerator: tops.numerator.mul(bottoms.numerator),
     denominator: tops.denominator.mul(bottoms.denominator),
   }
+}
+
+proof fn quotient_has_value(one: Fraction, divisor: Fraction, quotient: Fraction) {
+  spec (top, bottom) = (one.top() * divisor.bottom(), one.bottom() * divisor.top())
+
+  require divisor.top() > 0, quotient.is_ratio(top, bottom)
+
+  claim quotient.value() == one.value().over(divisor.value())
+
+  rational.ratios_divide(one.top(), one.bottom(), divisor.top(), divisor.bottom())
+  rational.ratios_are_equal(quotient.top(), quotient.bottom(), top, bottom)
+}
+
+// A share compares with 0 and 1 as the part does with nothing and all.
+pub proof fn share_follows_part(share: Fraction, part: Rational, all: Rational) {
+  require all.top > 0, share.value() == part.over(all)
+  claim share.top().sign() == part.top.sign()
+  claim (share.top() < share.bottom()) == part.is_below(all)
+  claim if part == all { share.top() == share.bottom() }
+
+  (top, bottom) = (part.top * all.bottom, part.bottom * all.top)
+  rational.ratios_compare(share.top(), share.bottom(), 1, 1)
+  rational.ratios_compare(top, bottom, 1, 1)
+  rational.ratios_compare(1, 1, share.top(), share.bottom())
+  rational.ratios_compare(1, 1, top, bottom)
 }
 
 // Returns -1, 0 or 1, as this fraction is less than, equal to or greater than the other.

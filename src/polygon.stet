@@ -3,7 +3,7 @@ import ./fraction { Fraction }
 import ./plane { Line, Point, turn }
 import ./rational { Rational }
 
-part proofs/polygon, proofs/convex, proofs/area
+part proofs/polygon, proofs/convex, proofs/area, proofs/pieces
 
 // Each corner keeps the line of the edge that leaves it. A cut then makes its new corners from two
 // of the scene's own lines, so the numbers don't grow however often a polygon is cut.
@@ -210,6 +210,16 @@ pub spec fn Polygon.measure(self) -> Rational {
   shoelace(@corners, @corners[0].point)
 }
 
+pub spec fn total_measure(pieces: [Polygon]) -> Rational {
+  last = pieces.last() else return rational.zero()
+  total_measure(pieces[..pieces.size - 1]).plus(last.measure())
+}
+
+// Whether the pieces are just as they were, or else have less area.
+pub spec fn is_same_or_smaller(pieces: [Polygon], before: [Polygon]) -> Bool {
+  pieces == before or total_measure(pieces).is_below(total_measure(before))
+}
+
 pub fn Polygon.area(self) -> Fraction {
   claim result.value() == @measure()
   claim result.top() > 0 by { area_is_positive(self) }
@@ -325,8 +335,12 @@ pub fn Polygon.subtract(self, edges: [Line]) -> List<Polygon> {
     }
   }
 
+  claim is_same_or_smaller(result, [self])
+
   var pieces = List<Polygon>(), rest = self
+  proof one_piece_has_its_area(self)
   for done, edge in edges {
+    invariant total_measure(pieces).plus(rest.measure()) == @measure()
     invariant every point: Point {
       if @is_off_border(point) and is_off(edges, point) {
         tiles(pieces, point, @surrounds(point) and not is_inside(edges[..done], point))
@@ -335,13 +349,18 @@ pub fn Polygon.subtract(self, edges: [Line]) -> List<Polygon> {
       }
     }
 
-    outside = rest.clip(edge.flipped()) else continue
-    pieces.push(outside)
+    flipped = edge.flipped()
+    outside = rest.clip(flipped) else continue
 
     // If nothing is left then the shape missed the polygon, which is best kept in one piece.
-    rest = rest.clip(edge) else return [self]
+    inside = rest.clip(edge) else return [self]
+    proof parts_add_up(rest, edge, flipped, inside, outside)
+    proof rational.plus_associates(total_measure(pieces), outside.measure(), inside.measure())
+    pieces.push(outside)
+    rest = inside
   }
 
+  proof a_piece_adds_area(total_measure(pieces), rest)
   pieces
 }
 
@@ -355,8 +374,11 @@ pub fn subtract_from_each(take pieces: List<Polygon>, edges: [Line]) -> List<Pol
     }
   }
 
+  claim is_same_or_smaller(result, old pieces)
+
   var left = List<Polygon>()
   for done, piece in take pieces {
+    invariant is_same_or_smaller(left, (old pieces)[..done])
     invariant every point: Point {
       if is_off(edges, point) and is_off_borders(old pieces, point) {
         holders(left, point)
@@ -365,7 +387,9 @@ pub fn subtract_from_each(take pieces: List<Polygon>, edges: [Line]) -> List<Pol
       }
     }
 
+    spec before = left
     if piece.is_clear_of(edges) { left.push(piece) } else { left.append(piece.subtract(edges)) }
+    proof next_piece_adds_no_area(old pieces, done, before, left)
   }
 
   left

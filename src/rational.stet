@@ -84,6 +84,19 @@ pub spec fn Rational.plus(self, other: Rational) -> Rational {
   ratio(@top * other.bottom + other.top * @bottom, @bottom * other.bottom)
 }
 
+pub spec fn Rational.over(self, divisor: Rational) -> Rational {
+  opaque
+
+  require divisor.top > 0
+
+  ratio(@top * divisor.bottom, @bottom * divisor.top)
+}
+
+pub spec fn Rational.is_below(self, other: Rational) -> Bool {
+  opaque
+  @top * other.bottom < other.top * @bottom
+}
+
 pub proof fn ratios_add(a: Int, b: Int, c: Int, d: Int) {
   require b > 0, d > 0
   claim ratio(a, b).plus(ratio(c, d)) == ratio(a * d + c * b, b * d)
@@ -145,4 +158,62 @@ pub proof fn plus_cancels(x: Rational, y: Rational, common: Rational) {
 pub proof fn plus_keeps_sign(x: Rational, y: Rational) {
   require x.top >= 0, y.top >= 0
   claim x.plus(y).top.sign() == max(x.top, y.top).sign()
+}
+
+pub proof fn ratios_divide(a: Int, b: Int, c: Int, d: Int) {
+  require b > 0, c > 0, d > 0
+  claim ratio(a, b).over(ratio(c, d)) == ratio(a * d, b * c)
+
+  (x, y) = (ratio(a, b), ratio(c, d))
+  ratios_are_equal(x.top * y.bottom, x.bottom * y.top, a * d, b * c)
+}
+
+pub proof fn ratios_compare(a: Int, b: Int, c: Int, d: Int) {
+  require b > 0, d > 0
+  claim ratio(a, b).is_below(ratio(c, d)) == (a * d < c * b)
+
+  (x, y) = (ratio(a, b), ratio(c, d))
+  prove (y.top * x.bottom - x.top * y.bottom) * (b * d) == (c * b - a * d) * (x.bottom * y.bottom)
+}
+
+pub proof fn order_is_transitive(x: Rational, y: Rational, z: Rational) {
+  claim if x.is_below(y) and y.is_below(z) { x.is_below(z) }
+}
+
+pub proof fn plus_keeps_order(x: Rational, y: Rational, common: Rational) {
+  claim if x.is_below(y) {
+    x.plus(common).is_below(y.plus(common)) and common.plus(x).is_below(common.plus(y))
+  }
+
+  ratios_compare(
+    x.top * common.bottom + common.top * x.bottom,
+    x.bottom * common.bottom,
+    y.top * common.bottom + common.top * y.bottom,
+    y.bottom * common.bottom,
+  )
+  plus_commutes(x, common)
+  plus_commutes(y, common)
+}
+
+pub proof fn over_keeps_order(x: Rational, y: Rational, divisor: Rational) {
+  require divisor.top > 0
+  claim x.over(divisor).is_below(y.over(divisor)) == x.is_below(y)
+
+  (gap, scale) = (y.top * x.bottom - x.top * y.bottom, divisor.top * divisor.bottom)
+  prove (gap * scale > 0) == (gap > 0)
+  ratios_compare(
+    x.top * divisor.bottom,
+    x.bottom * divisor.top,
+    y.top * divisor.bottom,
+    y.bottom * divisor.top,
+  )
+}
+
+pub proof fn sums_keep_order(a: Rational, b: Rational, c: Rational, d: Rational) {
+  require a == b or a.is_below(b), c == d or c.is_below(d)
+  claim if a.is_below(b) or c.is_below(d) { a.plus(c).is_below(b.plus(d)) }
+
+  plus_keeps_order(a, b, c)
+  plus_keeps_order(c, d, b)
+  order_is_transitive(a.plus(c), b.plus(c), b.plus(d))
 }

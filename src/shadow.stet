@@ -1,7 +1,8 @@
 // How much of the light a point on the floor sees. The floor is at height 0.
 import ./fraction { Fraction }
 import ./plane { Line, Point }
-import ./polygon { Polygon, holders, tiles }
+import ./polygon { Polygon, holders, tiles, total_measure }
+import ./rational
 import ./whole { Whole }
 
 part proofs/shadow
@@ -11,9 +12,55 @@ pub data Blocker { height: Whole, outline: Polygon }
 
 // The share of the light's area that no blocker hides from the sample.
 pub fn visible_fraction(light: Light, blockers: [Blocker], sample: Point) -> Fraction {
+  claim 0 <= result.top() <= result.bottom()
+  claim visible_pieces(light, blockers, sample) returns _
+  claim if visible_pieces(light, blockers, sample) returns pieces {
+    is_share(result, pieces, light.outline)
+  }
+
+  // One point that the sample sees keeps it out of full shadow, and one that's hidden keeps it out
+  // of full light.
+  claim every target: Point {
+    if light.outline.surrounds(target) and is_off_borders(light, blockers, sample, target) {
+      if sees(light, blockers, sample, target) {
+        result.top() > 0
+      } else {
+        result.top() < result.bottom()
+      }
+    }
+  }
+
+  share_of(visible_pieces(light, blockers, sample), light.outline)
+}
+
+// Whether the share is the pieces' area over the outline's. It's 0 just if there are no pieces, and
+// 1 just if the outline is the only one.
+spec fn is_share(share: Fraction, pieces: [Polygon], outline: Polygon) -> Bool {
+  outline.measure().top > 0
+    and share.value() == total_measure(pieces).over(outline.measure())
+    and (share.top() == 0) == pieces.is_empty()
+    and (share.top() == share.bottom()) == (pieces == [outline])
+}
+
+fn share_of(pieces: [Polygon], outline: Polygon) -> Fraction {
+  proved require polygon.is_same_or_smaller(pieces, [outline])
+  claim is_share(result, pieces, outline) and 0 <= result.top() <= result.bottom()
+
   var area = fraction.of_int(0)
-  for piece in visible_pieces(light, blockers, sample) { area = area.add(piece.area()) }
-  area.div(light.outline.area())
+  for done, piece in pieces {
+    invariant area.value() == total_measure(pieces[..done])
+
+    area = area.add(piece.area())
+  }
+
+  share = area.div(outline.area())
+  proof {
+    polygon.any_piece_has_area(pieces)
+    polygon.one_piece_has_its_area(outline)
+    fraction.share_follows_part(share, total_measure(pieces), outline.measure())
+  }
+
+  share
 }
 
 // Returns the parts of the light that the sample sees. Each blocker is taken away from what the
@@ -27,8 +74,11 @@ fn visible_pieces(light: Light, blockers: [Blocker], sample: Point) -> List<Poly
     }
   }
 
+  claim polygon.is_same_or_smaller(result, [light.outline])
+
   var pieces: List<Polygon> = [light.outline]
   for done, blocker in blockers {
+    invariant polygon.is_same_or_smaller(pieces, [light.outline])
     invariant every target: Point {
       if is_off_borders(light, blockers, sample, target) {
         tiles(pieces, target, sees(light, blockers[..done], sample, target))
@@ -37,7 +87,11 @@ fn visible_pieces(light: Light, blockers: [Blocker], sample: Point) -> List<Poly
 
     if blocker.height.sign() < 0 or blocker.height.compare(light.height) > 0 { continue }
     edges = project_outline(blocker, light, sample)
+    spec before = total_measure(pieces)
     if not light.outline.is_clear_of(edges) { pieces = polygon.subtract_from_each(pieces, edges) }
+    proof rational.order_is_transitive(total_measure(pieces), before, total_measure([
+      light.outline,
+    ]))
   }
 
   pieces
