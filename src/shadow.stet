@@ -119,6 +119,51 @@ pub proof fn more_blockers_never_brighten(
   }
 }
 
+// Blockers above the light or below the floor leave the fraction as it is, wherever they're listed.
+pub proof fn blockers_out_of_reach_do_nothing(
+  light: Light,
+  one: [Blocker],
+  other: [Blocker],
+  sample: Point,
+) {
+  require in_reach(one, light) == in_reach(other, light)
+  claim if visible_fraction(light, one, sample) returns first
+      and visible_fraction(light, other, sample) returns second {
+    first.value() == second.value()
+  } by {
+    runs_agree(light, one, one.size, other, other.size, sample)
+  }
+}
+
+// Listing more blockers after the others never raises the fraction.
+pub proof fn later_blockers_never_brighten(
+  light: Light,
+  fewer: [Blocker],
+  more: [Blocker],
+  sample: Point,
+) {
+  require fewer.is_prefix_of(more)
+  claim if visible_fraction(light, fewer, sample) returns before
+      and visible_fraction(light, more, sample) returns after {
+    after.value() == before.value() or after.value().is_below(before.value())
+  } by {
+    longer_run_has_no_more(light, fewer, more, sample)
+    rational.over_keeps_order(
+      total_measure(visible_pieces(light, more, sample)),
+      total_measure(visible_pieces(light, fewer, sample)),
+      light.outline.measure(),
+    )
+  }
+}
+
+spec fn in_reach(blockers: [Blocker], light: Light) -> [Blocker] {
+  blockers.filter(blocker => is_in_reach(blocker, light))
+}
+
+spec fn is_in_reach(blocker: Blocker, light: Light) -> Bool {
+  0 <= blocker.height.value() <= light.height.value()
+}
+
 // Whether the target is on the light, and the ray from the sample to it passes through no blocker.
 spec fn sees(light: Light, blockers: [Blocker], sample: Point, target: Point) -> Bool {
   light.outline.surrounds(target)
@@ -126,7 +171,7 @@ spec fn sees(light: Light, blockers: [Blocker], sample: Point, target: Point) ->
 }
 
 spec fn hides(blocker: Blocker, light: Light, sample: Point, target: Point) -> Bool {
-  0 <= blocker.height.value() <= light.height.value() and every corner in blocker.outline.corners {
+  is_in_reach(blocker, light) and every corner in blocker.outline.corners {
     ray_side(corner.onward, blocker.height.value(), light.height.value(), sample, target) >= 0
   }
 }
@@ -168,7 +213,7 @@ spec fn grazes(blocker: Blocker, light: Light, sample: Point, target: Point) -> 
 }
 
 fn project_outline(blocker: Blocker, light: Light, sample: Point) -> List<Line> {
-  proved require 0 <= blocker.height.value() <= light.height.value()
+  proved require is_in_reach(blocker, light)
   claim every target: Point {
     polygon.is_inside(result, target) == hides(blocker, light, sample, target)
   }
