@@ -98,6 +98,11 @@ pub spec fn is_off(lines: [Line], point: Point) -> Bool {
   every line in lines { line.at(point) != 0 or line.is_everywhere() }
 }
 
+// Whether no point at all is outside the shape that has these edges.
+pub spec fn is_boundless(edges: [Line]) -> Bool {
+  every point: Point { is_inside(edges, point) }
+}
+
 // How many of the pieces have the point strictly inside them.
 pub spec fn holders(pieces: [Polygon], point: Point) -> Int {
   pieces.count(piece => piece.surrounds(point))
@@ -323,6 +328,8 @@ pub fn Polygon.is_clear_of(self, edges: [Line]) -> Bool {
     }
   }
 
+  claim if is_boundless(edges) { not result }
+
   proof inside_is_never_cut_off(self)
   edges.any(edge => not @enters(edge) and @leaves(edge))
 }
@@ -336,11 +343,13 @@ pub fn Polygon.subtract(self, edges: [Line]) -> List<Polygon> {
   }
 
   claim is_same_or_smaller(result, [self])
+  claim if is_boundless(edges) { result.is_empty() }
 
   var pieces = List<Polygon>(), rest = self
   proof one_piece_has_its_area(self)
   for done, edge in edges {
     invariant total_measure(pieces).plus(rest.measure()) == @measure()
+    invariant if is_boundless(edges) { pieces.is_empty() }
     invariant every point: Point {
       if @is_off_border(point) and is_off(edges, point) {
         tiles(pieces, point, @surrounds(point) and not is_inside(edges[..done], point))
@@ -375,10 +384,12 @@ pub fn subtract_from_each(take pieces: List<Polygon>, edges: [Line]) -> List<Pol
   }
 
   claim is_same_or_smaller(result, old pieces)
+  claim if is_boundless(edges) { result.is_empty() }
 
   var left = List<Polygon>()
   for done, piece in take pieces {
     invariant is_same_or_smaller(left, (old pieces)[..done])
+    invariant if is_boundless(edges) { left.is_empty() }
     invariant every point: Point {
       if is_off(edges, point) and is_off_borders(old pieces, point) {
         holders(left, point)

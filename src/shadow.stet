@@ -30,7 +30,15 @@ pub fn visible_fraction(light: Light, blockers: [Blocker], sample: Point) -> Fra
     }
   }
 
+  claim if is_covered_on_floor(blockers, sample) { result.top() == 0 }
+
   share_of(visible_pieces(light, blockers, sample), light.outline)
+}
+
+spec fn is_covered_on_floor(blockers: [Blocker], sample: Point) -> Bool {
+  any blocker in blockers {
+    blocker.height.value() == 0 and blocker.outline.covers(sample)
+  }
 }
 
 // Whether the share is the pieces' area over the outline's. It's 0 just if there are no pieces, and
@@ -75,10 +83,12 @@ fn visible_pieces(light: Light, blockers: [Blocker], sample: Point) -> List<Poly
   }
 
   claim polygon.is_same_or_smaller(result, [light.outline])
+  claim if is_covered_on_floor(blockers, sample) { result.is_empty() }
 
   var pieces: List<Polygon> = [light.outline]
   for done, blocker in blockers {
     invariant polygon.is_same_or_smaller(pieces, [light.outline])
+    invariant if is_covered_on_floor(blockers[..done], sample) { pieces.is_empty() }
     invariant every target: Point {
       if is_off_borders(light, blockers, sample, target) {
         tiles(pieces, target, sees(light, blockers[..done], sample, target))
@@ -222,6 +232,11 @@ fn project_outline(blocker: Blocker, light: Light, sample: Point) -> List<Line> 
     polygon.is_off(result, target) or grazes(blocker, light, sample, target)
   }
 
+  claim if blocker.height.value() == 0 and blocker.outline.covers(sample) {
+    polygon.is_boundless(result)
+  }
+
+  proof polygon.edges_face_inward(blocker.outline, sample)
   blocker.outline.corners.map(
     corner => project(corner.onward, blocker.height, light.height, sample)
   )
