@@ -12,9 +12,25 @@ pub fn Grid.size(self) -> Int { @columns * @rows }
 pub fn Grid.column(self, index: Int) -> Int { index % @columns }
 pub fn Grid.row(self, index: Int) -> Int { index / @columns }
 
+// Whether `top / bottom` is midway across a cell, when a span is divided into this many.
+spec fn is_midway(
+  top: Whole,
+  bottom: Whole,
+  from: Whole,
+  to: Whole,
+  cell: Int,
+  cells: Int,
+) -> Bool {
+  opaque
+  2 * cells * (top.value() - from.value() * bottom.value())
+    == (2 * cell + 1) * (to.value() - from.value()) * bottom.value()
+}
+
 // Returns the center of a sample's cell.
 pub fn Grid.sample(self, index: Int) -> Point {
   require 0 <= index < @size()
+  claim is_midway(result.x, result.w, @left, @right, index % @columns, @columns)
+  claim is_midway(result.y, result.w, @top, @bottom, index / @columns, @rows)
 
   across = Whole((2 * @column(index) + 1) * @rows)
   down = Whole((2 * @row(index) + 1) * @columns)
@@ -24,7 +40,45 @@ pub fn Grid.sample(self, index: Int) -> Point {
 
   // Every later product has these as factors, so it pays to make them small.
   common = w.gcd(x).gcd(y)
-  Point(x.exact_div(common), y.exact_div(common), w.exact_div(common))
+  center = Point(x.exact_div(common), y.exact_div(common), w.exact_div(common))
+  proof center_is_midway(
+    center.x,
+    center.w,
+    common,
+    @left,
+    @right,
+    index % @columns,
+    @columns,
+    @rows,
+  )
+  proof center_is_midway(
+    center.y,
+    center.w,
+    common,
+    @top,
+    @bottom,
+    index / @columns,
+    @rows,
+    @columns,
+  )
+  center
+}
+
+// `others` is the number of cells along the other axis.
+proof fn center_is_midway(
+  top: Whole,
+  bottom: Whole,
+  common: Whole,
+  from: Whole,
+  to: Whole,
+  cell: Int,
+  cells: Int,
+  others: Int,
+) {
+  require common.value() > 0, bottom.value() * common.value() == 2 * cells * others
+  require top.value() * common.value()
+    == (2 * cells * from.value() + (2 * cell + 1) * (to.value() - from.value())) * others
+  claim is_midway(top, bottom, from, to, cell, cells)
 }
 
 test "samples are at the centers of their cells, from the top left" {

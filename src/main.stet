@@ -61,6 +61,8 @@ fn read_scene(file: cli.File) -> Scene {
 }
 
 fn read_render(file: cli.File, given: Scene) -> Picture {
+  claim if succeeds { report.fits(result, given) }
+
   bytes = io.read(file.path()) catch e { fail Failure.bad_input(e.unquoted()) }
   render = pgm.decode(bytes) catch e { fail Failure.bad_input("{file.text()}: {e.message}") }
   if render.columns != given.grid.columns or render.rows != given.grid.rows {
@@ -72,27 +74,74 @@ fn read_render(file: cli.File, given: Scene) -> Picture {
   render
 }
 
-// Prints the header, and then the text for each sample in order. Returns how many had any text.
-fn print_samples(header: Str, count: Int, text_for: pure fn(Int) -> Text) -> Int {
-  var printed = 0
-  io.with_stdout(print => {
-    print(header)
-    for start in 0..count by batch_size {
-      texts = parallel.filled_by(min(batch_size, count - start), offset => text_for(start + offset))
-      for text in texts { print(text) }
-      printed += texts.count(text => not text.is_empty())
-    }
-  }) catch e {
+fn print_all(texts: [Text]) {
+  claim if succeeds { io.printed() == texts.flat_map(text => text.bytes) }
+
+  io.with_stdout(print => for text in texts { print(text) }) catch e {
     fail Failure.output_lost("the output is incomplete: {e.text()}")
+  }
+}
+
+// Prints the text for each sample in order. Returns how many had any text.
+fn print_samples(count: Int, text_for: pure fn(Int) -> Text) -> Int {
+  require count >= 0
+  claim if succeeds {
+    io.printed() == range_list(0, count).flat_map(index => text_for(index).bytes)
+  }
+
+  claim if succeeds {
+    result == range_list(0, count).count(index => not text_for(index).is_empty())
+  }
+
+  var done = 0, printed = 0
+  while done < count {
+    invariant 0 <= done <= count
+    invariant io.printed() == range_list(0, done).flat_map(index => text_for(index).bytes)
+    invariant printed == range_list(0, done).count(index => not text_for(index).is_empty())
+
+    texts = parallel.filled_by(min(batch_size, count - done), offset => text_for(done + offset))
+    proof {
+      (earlier, batch) = (range_list(0, done), range_list(done, done + texts.size))
+      prove range_list(0, done + texts.size) == earlier + batch
+      prove texts == batch.map(index => text_for(index))
+      flat_map_same(texts, text => text.bytes, batch, index => text_for(index).bytes)
+      prove texts.count(text => not text.is_empty())
+        == batch.count(index => not text_for(index).is_empty())
+    }
+
+    print_all(texts)
+    printed += texts.count(text => not text.is_empty())
+    done += texts.size
   }
 
   printed
 }
 
 fn check(given: Scene, render: Picture, tolerances: Tolerances) -> u8 {
+  spec samples = range_list(0, given.grid.size())
+  proved require report.fits(render, given)
+  claim if succeeds {
+    io.printed()
+      == samples.flat_map(index => report.disagreement_line(given, render, tolerances, index).bytes)
+  }
+
+  claim before report_count(listed, total) {
+    total == samples.size
+      and listed == samples.count(
+        index => not report.disagreement_line(given, render, tolerances, index).is_empty()
+      )
+  }
+
+  claim if succeeds { report_count returned result }
+
   count = given.grid.size()
-  wrong =
-    print_samples("", count, index => report.disagreement_line(given, render, tolerances, index))
+  wrong = print_samples(count, index => report.disagreement_line(given, render, tolerances, index))
+  report_count(wrong, count)
+}
+
+fn report_count(wrong: Int, count: Int) -> u8 {
+  claim (result == 0) == (wrong == 0)
+
   io.report(if wrong == 0 { 0 } else { 1 }, "the render disagrees at {wrong} of {count} samples")
 }
 
@@ -100,16 +149,16 @@ fn run(command: Command) -> u8 {
   match command {
     :fractions(file) => {
       given = read_scene(file)
-      _ = print_samples("", given.grid.size(), index => report.fraction_line(given, index))
+      _ = print_samples(given.grid.size(), index => report.fraction_line(given, index))
     }
     :map(file) => {
       given = read_scene(file)
-      _ = print_samples("", given.grid.size(), index => report.map_cell(given, index))
+      _ = print_samples(given.grid.size(), index => report.map_cell(given, index))
     }
     :image(file) => {
       given = read_scene(file)
-      header = pgm.header(given.grid.columns, given.grid.rows)
-      _ = print_samples(header, given.grid.size(), index => report.pixel_line(given, index))
+      print_all([pgm.header(given.grid.columns, given.grid.rows)])
+      _ = print_samples(given.grid.size(), index => report.pixel_line(given, index))
     }
     :check(file, render_file, options) => {
       given = read_scene(file)

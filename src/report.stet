@@ -27,6 +27,17 @@ pub fn pixel_line(scene: Scene, index: Int) -> Text {
   "{levels.level_for(scene.visible_fraction(index))}\n"
 }
 
+// Whether the render has a pixel for each sample, in the same columns and rows.
+pub spec fn fits(render: Picture, scene: Scene) -> Bool {
+  render.columns == scene.grid.columns and render.rows == scene.grid.rows
+}
+
+spec fn pixel_at(render: Picture, column: Int, row: Int) -> Pixel {
+  require 0 <= column < render.columns, 0 <= row < render.rows
+
+  Pixel { level: render.levels[row * render.columns + column], white: render.white }
+}
+
 // Empty if the render agrees at this sample.
 pub fn disagreement_line(
   scene: Scene,
@@ -34,6 +45,13 @@ pub fn disagreement_line(
   tolerances: Tolerances,
   index: Int,
 ) -> Text {
+  require 0 <= index < scene.grid.size()
+  claim if fits(render, scene) {
+    own_pixel = pixel_at(render, index % scene.grid.columns, index / scene.grid.columns)
+    exact = shadow.visible_fraction(scene.light, scene.blockers, scene.grid.sample(index))
+    result.is_empty() == (judge.fault_in(own_pixel, exact, tolerances) is none)
+  }
+
   visible = scene.visible_fraction(index)
   pixel = Pixel { level: render.levels[index], white: render.white }
   fault = judge.fault_in(pixel, visible, tolerances) else return ""
