@@ -165,8 +165,8 @@ pub spec fn are_apart(corners: [Corner]) -> Bool {
 fn repeats_a_corner(corners: [Corner]) -> Bool {
   claim result == not are_apart(corners)
 
-  any i, one in corners {
-    any j, other in corners { i != j and one.point.is_at(other.point) }
+  any index, one in corners {
+    corners[..index].any(earlier => earlier.point.is_at(one.point))
   }
 }
 
