@@ -27,6 +27,7 @@ pub table Error | message: Str {
 
 // Reads a plain (P2) or a raw (P5) picture.
 pub fn decode(bytes: [u8]) -> Picture {
+  if not bytes.starts_with("P") { fail Error.not_pgm }
   var reader = Reader { rest: bytes }
   magic = reader.word()
   is_plain = magic == "P2".bytes

@@ -23,6 +23,10 @@ test "a malformed picture is refused" {
   expect decode(each("P2 1 1", "P2 -1 1 1 1", "P2 1 1 0 0", "P2 1 1 65536 0")) fails :bad_header
 }
 
+test "nothing may come before the P2 or P5" {
+  expect decode(each(" P2 1 1 1 1", "# A note\nP5 1 1 255\na")) fails :not_pgm
+}
+
 test "a level out of range is refused" {
   expect decode(
     each("P2 1 1 9 10", "P2 1 1 9 -1", "P2 1 1 9 0.5", "P2 1 1 9 65536", "P5 1 1 9\na")

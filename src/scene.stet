@@ -21,13 +21,22 @@ type Draft { light: Light? = none, blockers: List<Blocker> = [], grid: Grid? = n
 pub fn parse(text: Str) -> Scene {
   var draft = Draft {}
   for index, line in text.trim_prefix("\u{feff}").lines() {
-    (content, _) = line.cut('#')
-    draft.add(content.words().list()) catch e { fail error("line {index + 1}: {e.message}") }
+    draft.add(words_of(line)) catch e { fail error("line {index + 1}: {e.message}") }
   }
 
   light = draft.light else fail error("there's no light line")
   grid = draft.grid else fail error("there's no floor line")
   Scene { light, blockers: draft.blockers, grid }
+}
+
+fn words_of(line: Str) -> List<Str> {
+  // An editor may show this as two lines, and a comment in the first would hide the second.
+  if line.trim().has('\r') {
+    fail error("a line must end with LF or CR LF, and not CR alone")
+  }
+
+  (content, _) = line.cut('#')
+  content.words().list()
 }
 
 fn Draft.add(edit self, words: [Str]) {

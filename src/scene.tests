@@ -32,6 +32,7 @@ table Mistake | line: Str                   | message: Str {
   short_floor | "floor 4x4 0,0"             | "expected floor COLUMNSxROWS X,Y X,Y"
   one_count   | "floor 4 0,0 1,1"           | "expected a size such as 64x48, not \"4\""
   no_rows     | "floor 4x0 0,0 1,1"         | "expected a count of samples from 1 to 2,000,000,000, not \"0\""
+  lone_return | "# Hid\rblocker 1 0,0 1,1"  | "a line must end with LF or CR LF, and not CR alone"
   flat_floor  | "floor 4x4 0,0 0,1"         | "the corners enclose no area"
 }
 
