@@ -46,6 +46,11 @@ pub fn fault_in(pixel: Pixel, visible: Fraction, tolerances: Tolerances) -> Faul
         == (visible.top() == visible.bottom() and pixel.level < pixel.white)
   }
 
+  // A fault says which way the pixel is wrong.
+  claim if result is some(fault) {
+    (fault is :leak | :too_bright) == (pixel.level * visible.bottom() > visible.top() * pixel.white)
+  }
+
   region = shadow.region_of(visible)
   tolerance = if region == :partial { tolerances.partial } else { tolerances.full }
 

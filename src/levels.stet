@@ -12,6 +12,11 @@ pub fn level_for(visible: Fraction) -> Int {
     -visible.bottom() < result * visible.bottom() - visible.top() * white < visible.bottom()
   }
 
+  // Unless that would be black or white, it's within half a level, and a half goes up.
+  claim if visible.bottom() <= 2 * visible.top() * white < (2 * Int(white) - 1) * visible.bottom() {
+    -visible.bottom() < 2 * (result * visible.bottom() - visible.top() * white) <= visible.bottom()
+  }
+
   match shadow.region_of(visible) {
     :shadow => 0
     :lit => Int(white)

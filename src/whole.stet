@@ -2,10 +2,11 @@
 // allocation.
 import big
 
-// A number is only `large` if it doesn't fit in an i128, so `==` compares values.
 type Storage = small(i128) | large(big.Integer)
 
 pub type Whole { storage: Storage }
+  // A number is only `large` if it doesn't fit in an i128, so `==` compares values.
+  claim if @storage is :large(n) { not (i128.min_value() <= n.value() <= i128.max_value()) }
 
 Whole is Shown {
   fn text(self) -> Text { @to_big().decimal() }
@@ -46,6 +47,7 @@ pub fn parse(text: Str) -> Whole? {
 
 pub fn Whole.to_int(self) -> Int? {
   claim if result is some(n) { n == @value() }
+  claim (result is not none) == (Int.min_value() <= @value() <= Int.max_value())
 
   if @storage is :small(n) { Int.of(n) } else { none }
 }
