@@ -350,13 +350,7 @@ pub fn Polygon.subtract(self, edges: [Line]) -> List<Polygon> {
   for done, edge in edges {
     invariant total_measure(pieces).plus(rest.measure()) == @measure()
     invariant if is_boundless(edges) { pieces.is_empty() }
-    invariant every point: Point {
-      if @is_off_border(point) and is_off(edges, point) {
-        tiles(pieces, point, @surrounds(point) and not is_inside(edges[..done], point))
-          and rest.surrounds(point) == (@surrounds(point) and is_inside(edges[..done], point))
-          and rest.is_off_border(point)
-      }
-    }
+    invariant is_tiled_so_far(self, edges, done, pieces, rest)
 
     flipped = edge.flipped()
     outside = rest.clip(flipped) else continue
@@ -365,6 +359,7 @@ pub fn Polygon.subtract(self, edges: [Line]) -> List<Polygon> {
     inside = rest.clip(edge) else return [self]
     proof parts_add_up(rest, edge, flipped, inside, outside)
     proof rational.plus_associates(total_measure(pieces), outside.measure(), inside.measure())
+    proof cut_keeps_tiling(self, edges, done, pieces, rest, inside, outside)
     pieces.push(outside)
     rest = inside
   }
@@ -390,17 +385,12 @@ pub fn subtract_from_each(take pieces: List<Polygon>, edges: [Line]) -> List<Pol
   for done, piece in take pieces {
     invariant is_same_or_smaller(left, (old pieces)[..done])
     invariant if is_boundless(edges) { left.is_empty() }
-    invariant every point: Point {
-      if is_off(edges, point) and is_off_borders(old pieces, point) {
-        holders(left, point)
-            == (if is_inside(edges, point) { 0 } else { holders((old pieces)[..done], point) })
-          and is_off_borders(left, point)
-      }
-    }
+    invariant is_remainder((old pieces)[..done], edges, left)
 
     spec before = left
     if piece.is_clear_of(edges) { left.push(piece) } else { left.append(piece.subtract(edges)) }
     proof next_piece_adds_no_area(old pieces, done, before, left)
+    proof next_piece_keeps_tiling(old pieces, edges, done, before, left)
   }
 
   left

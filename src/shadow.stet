@@ -86,6 +86,7 @@ fn visible_pieces(light: Light, blockers: [Blocker], sample: Point) -> List<Poly
   claim if is_covered_on_floor(blockers, sample) { result.is_empty() }
 
   var pieces: List<Polygon> = [light.outline]
+  spec uncut = total_measure([light.outline])
   for done, blocker in blockers {
     invariant polygon.is_same_or_smaller(pieces, [light.outline])
     invariant if is_covered_on_floor(blockers[..done], sample) { pieces.is_empty() }
@@ -99,9 +100,7 @@ fn visible_pieces(light: Light, blockers: [Blocker], sample: Point) -> List<Poly
     edges = project_outline(blocker, light, sample)
     spec before = total_measure(pieces)
     if not light.outline.is_clear_of(edges) { pieces = polygon.subtract_from_each(pieces, edges) }
-    proof rational.order_is_transitive(total_measure(pieces), before, total_measure([
-      light.outline,
-    ]))
+    proof rational.order_is_transitive(total_measure(pieces), before, uncut)
   }
 
   pieces

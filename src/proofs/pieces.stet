@@ -1,4 +1,4 @@
-// How the areas of several pieces add up.
+// How several pieces add up, in their areas and in the points that they hold.
 part of polygon
 
 pub proof fn one_piece_has_its_area(piece: Polygon) {
@@ -56,4 +56,102 @@ proof fn next_piece_adds_no_area(pieces: [Polygon], done: Int, before: [Polygon]
     total_measure(added),
     total_measure(next),
   )
+}
+
+// Whether `rest` is the part of the polygon that's inside the edges that are done, and the pieces
+// make up the part that isn't.
+spec fn is_tiled_so_far(
+  polygon: Polygon,
+  edges: [Line],
+  done: Int,
+  pieces: [Polygon],
+  rest: Polygon,
+) -> Bool {
+  opaque
+  0 <= done <= edges.size and every point: Point {
+    if polygon.is_off_border(point) and is_off(edges, point) {
+      tiles(pieces, point, polygon.surrounds(point) and not is_inside(edges[..done], point))
+        and rest.surrounds(point) == (polygon.surrounds(point) and is_inside(edges[..done], point))
+        and rest.is_off_border(point)
+    }
+  }
+}
+
+proof fn cut_keeps_tiling(
+  polygon: Polygon,
+  edges: [Line],
+  done: Int,
+  pieces: [Polygon],
+  rest: Polygon,
+  inside: Polygon,
+  outside: Polygon,
+) {
+  require 0 <= done < edges.size, not edges[done].is_everywhere()
+  require is_tiled_so_far(polygon, edges, done, pieces, rest)
+  require every point: Point {
+    if rest.is_off_border(point) and edges[done].at(point) != 0 {
+      inside.surrounds(point) == (rest.surrounds(point) and edges[done].at(point) > 0)
+        and outside.surrounds(point) == (rest.surrounds(point) and edges[done].at(point) < 0)
+        and inside.is_off_border(point)
+        and outside.is_off_border(point)
+    }
+  }
+
+  claim is_tiled_so_far(polygon, edges, done + 1, pieces + [outside], inside)
+
+  unfold is_tiled_so_far(polygon, edges, done, pieces, rest)
+  unfold is_tiled_so_far(polygon, edges, done + 1, pieces + [outside], inside)
+  prove every point: Point {
+    is_inside(edges[..done + 1], point)
+      == (is_inside(edges[..done], point) and edges[done].at(point) >= 0)
+  }
+
+  prove every point: Point {
+    holders(pieces + [outside], point)
+      == holders(pieces, point) + (if outside.surrounds(point) { 1 } else { 0 })
+  }
+}
+
+// Whether `left` is what's left of the pieces once the shape is taken away.
+spec fn is_remainder(pieces: [Polygon], edges: [Line], left: [Polygon]) -> Bool {
+  opaque
+  every point: Point {
+    if is_off(edges, point) and is_off_borders(pieces, point) {
+      holders(left, point) == (if is_inside(edges, point) { 0 } else { holders(pieces, point) })
+        and is_off_borders(left, point)
+    }
+  }
+}
+
+proof fn next_piece_keeps_tiling(
+  pieces: [Polygon],
+  edges: [Line],
+  done: Int,
+  before: [Polygon],
+  left: [Polygon],
+) {
+  require 0 <= done < pieces.size, before.is_prefix_of(left)
+  require is_remainder(pieces[..done], edges, before),
+    is_remainder([pieces[done]], edges, left[before.size..])
+  claim is_remainder(pieces[..done + 1], edges, left)
+
+  prove left == before + left[before.size..]
+    and pieces[..done + 1] == pieces[..done] + [pieces[done]]
+
+  remainders_join(pieces[..done], [pieces[done]], edges, before, left[before.size..])
+}
+
+proof fn remainders_join(
+  first: [Polygon],
+  second: [Polygon],
+  edges: [Line],
+  first_left: [Polygon],
+  second_left: [Polygon],
+) {
+  require is_remainder(first, edges, first_left), is_remainder(second, edges, second_left)
+  claim is_remainder(first + second, edges, first_left + second_left)
+
+  unfold is_remainder(first, edges, first_left)
+  unfold is_remainder(second, edges, second_left)
+  unfold is_remainder(first + second, edges, first_left + second_left)
 }
