@@ -2,6 +2,8 @@
 import ./plane { Point }
 import ./whole { Whole }
 
+part proofs/grid
+
 // The top of this range lets an Int number every sample.
 pub type Count = Int where 1 <= it <= 2_000_000_000
 
@@ -62,23 +64,6 @@ pub fn Grid.sample(self, index: Int) -> Point {
     @columns,
   )
   center
-}
-
-// `others` is the number of cells along the other axis.
-proof fn center_is_midway(
-  top: Whole,
-  bottom: Whole,
-  common: Whole,
-  from: Whole,
-  to: Whole,
-  cell: Int,
-  cells: Int,
-  others: Int,
-) {
-  require common.value() > 0, bottom.value() * common.value() == 2 * cells * others
-  require top.value() * common.value()
-    == (2 * cells * from.value() + (2 * cell + 1) * (to.value() - from.value())) * others
-  claim is_midway(top, bottom, from, to, cell, cells)
 }
 
 test "samples are at the centers of their cells, from the top left" {
