@@ -269,6 +269,8 @@ fn Polygon.clip(self, line: Line) -> Polygon? {
     invariant is_clipped_so_far(self, line, kept, @corners[at].point)
     invariant is_convex_so_far(self, line, kept, @corners[at].point)
     invariant is_cut_or_whole(self, line, start, step, kept)
+
+    // What's kept has the area of the part that's been passed and is inside the line.
     invariant is_measured_so_far(self, line, start, step, kept, @corners[at].point)
 
     spec (index, before) = (at, kept)
@@ -346,10 +348,8 @@ pub fn Polygon.subtract(self, edges: [Line]) -> List<Polygon> {
   claim if is_boundless(edges) { result.is_empty() }
 
   var pieces = List<Polygon>(), rest = self
-  proof one_piece_has_its_area(self)
   for done, edge in edges {
     invariant total_measure(pieces).plus(rest.measure()) == @measure()
-    invariant if is_boundless(edges) { pieces.is_empty() }
     invariant is_tiled_so_far(self, edges, done, pieces, rest)
 
     flipped = edge.flipped()
@@ -383,9 +383,11 @@ pub fn subtract_from_each(take pieces: List<Polygon>, edges: [Line]) -> List<Pol
 
   var left = List<Polygon>()
   for done, piece in take pieces {
-    invariant is_same_or_smaller(left, (old pieces)[..done])
-    invariant if is_boundless(edges) { left.is_empty() }
+    // The pieces that are done have lost the shape's points.
     invariant is_remainder((old pieces)[..done], edges, left)
+
+    // They've gained no area.
+    invariant is_same_or_smaller(left, (old pieces)[..done])
 
     spec before = left
     if piece.is_clear_of(edges) { left.push(piece) } else { left.append(piece.subtract(edges)) }

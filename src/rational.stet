@@ -23,7 +23,6 @@ proof fn floors_are_ordered(a: Int, b: Int, c: Int, d: Int) {
   claim a.floor_div(b) <= c.floor_div(d)
 
   prove a.floor_div(b) * d * b <= c * b
-  prove a.floor_div(b) * d <= c
 }
 
 proof fn lowest_terms_are_unique(a: Int, b: Int, c: Int, d: Int) {
@@ -35,8 +34,6 @@ proof fn lowest_terms_are_unique(a: Int, b: Int, c: Int, d: Int) {
   floors_are_ordered(c, d, a, b)
   prove a.floor_mod(b) * d == c.floor_mod(d) * b
 
-  unfold lowest_terms(a, b)
-  unfold lowest_terms(c, d)
   if a.floor_mod(b) > 0 {
     lowest_terms_are_unique(b, a.floor_mod(b), d, c.floor_mod(d))
   }
@@ -127,11 +124,8 @@ pub proof fn plus_associates(x: Rational, y: Rational, z: Rational) {
 pub proof fn pairs_regroup(a: Rational, b: Rational, c: Rational, d: Rational) {
   claim a.plus(b).plus(c.plus(d)) == a.plus(c).plus(b.plus(d))
 
-  plus_associates(a.plus(b), c, d)
   plus_associates(a, b, c)
-  plus_commutes(b, c)
   plus_associates(a, c, b)
-  plus_associates(a.plus(c), b, d)
 }
 
 pub proof fn zero_adds_nothing(x: Rational, nothing: Rational) {
@@ -139,7 +133,6 @@ pub proof fn zero_adds_nothing(x: Rational, nothing: Rational) {
   claim x.plus(nothing) == x and nothing.plus(x) == x
 
   ratio_is_unique(x, x.top * nothing.bottom + nothing.top * x.bottom, x.bottom * nothing.bottom)
-  plus_commutes(x, nothing)
 }
 
 pub proof fn plus_cancels(x: Rational, y: Rational, common: Rational) {
@@ -147,8 +140,6 @@ pub proof fn plus_cancels(x: Rational, y: Rational, common: Rational) {
   claim x == y
 
   opposite = ratio(-common.top, common.bottom)
-  prove opposite.plus(common).top == 0
-  plus_commutes(y, common)
   plus_associates(opposite, common, x)
   plus_associates(opposite, common, y)
   zero_adds_nothing(x, opposite.plus(common))
@@ -171,9 +162,6 @@ pub proof fn ratios_divide(a: Int, b: Int, c: Int, d: Int) {
 pub proof fn ratios_compare(a: Int, b: Int, c: Int, d: Int) {
   require b > 0, d > 0
   claim ratio(a, b).is_below(ratio(c, d)) == (a * d < c * b)
-
-  (x, y) = (ratio(a, b), ratio(c, d))
-  prove (y.top * x.bottom - x.top * y.bottom) * (b * d) == (c * b - a * d) * (x.bottom * y.bottom)
 }
 
 pub proof fn order_is_transitive(x: Rational, y: Rational, z: Rational) {
@@ -191,8 +179,6 @@ pub proof fn plus_keeps_order(x: Rational, y: Rational, common: Rational) {
     y.top * common.bottom + common.top * y.bottom,
     y.bottom * common.bottom,
   )
-  plus_commutes(x, common)
-  plus_commutes(y, common)
 }
 
 pub proof fn over_keeps_order(x: Rational, y: Rational, divisor: Rational) {
@@ -215,5 +201,4 @@ pub proof fn sums_keep_order(a: Rational, b: Rational, c: Rational, d: Rational)
 
   plus_keeps_order(a, b, c)
   plus_keeps_order(c, d, b)
-  order_is_transitive(a.plus(c), b.plus(c), b.plus(d))
 }

@@ -13,6 +13,8 @@ pub data Blocker { height: Whole, outline: Polygon }
 // The share of the light's area that no blocker hides from the sample.
 pub fn visible_fraction(light: Light, blockers: [Blocker], sample: Point) -> Fraction {
   claim 0 <= result.top() <= result.bottom()
+
+  // It's measured from the pieces, so it only returns if they were found.
   claim visible_pieces(light, blockers, sample) returns _
   claim if visible_pieces(light, blockers, sample) returns pieces {
     is_share(result, pieces, light.outline)
@@ -88,13 +90,14 @@ fn visible_pieces(light: Light, blockers: [Blocker], sample: Point) -> List<Poly
   var pieces: List<Polygon> = [light.outline]
   spec uncut = total_measure([light.outline])
   for done, blocker in blockers {
-    invariant polygon.is_same_or_smaller(pieces, [light.outline])
-    invariant if is_covered_on_floor(blockers[..done], sample) { pieces.is_empty() }
+    // The pieces are what the sample would see if there were no more blockers.
     invariant every target: Point {
       if is_off_borders(light, blockers, sample, target) {
         tiles(pieces, target, sees(light, blockers[..done], sample, target))
       }
     }
+
+    invariant if is_covered_on_floor(blockers[..done], sample) { pieces.is_empty() }
 
     if blocker.height.sign() < 0 or blocker.height.compare(light.height) > 0 { continue }
     edges = project_outline(blocker, light, sample)

@@ -32,8 +32,6 @@ proof fn fan_differs_at_ends(apex: Point, corners: [Corner], end: Point) {
       plane.triangle(apex, point, end),
       plane.swept(apex, end),
     )
-  } else {
-    rational.zero_adds_nothing(plane.swept(apex, end), rational.zero())
   }
 }
 
@@ -77,7 +75,6 @@ pub proof fn area_is_positive(polygon: Polygon) {
   if corners.find_where(corner => reaches_inside(corners, corner.onward)) is some(base)
       and corners.find_where(corner => corners[base].onward.at(corner.point) > 0) is some(tip) {
     apex = corners[tip].point
-    edge_bounds_polygon(polygon, base)
     plane.inner_side_is_left(corners[base].onward, corners[base].point, polygon.end_of(base), apex)
     edges_face_inward(polygon, apex)
     prove polygon.covers(apex)
@@ -127,11 +124,6 @@ spec fn is_measured_so_far(
   }
 }
 
-proof fn fan_grows(apex: Point, path: [Corner], corner: Corner, end: Point) {
-  claim fan(apex, path + [corner], end)
-    == fan(apex, path, corner.point).plus(plane.triangle(apex, corner.point, end))
-}
-
 proof fn step_keeps_inner_triangle(
   line: Line,
   apex: Point,
@@ -147,7 +139,6 @@ proof fn step_keeps_inner_triangle(
     .plus(plane.inner_triangle(line, apex, corner.point, end))
 
   so_far = kept_fan(line, apex, before, corner.point)
-  rational.zero_adds_nothing(so_far, rational.zero())
   if line.crosses(corner.onward, corner.point, end) {
     plane.crossing_ends_inner_triangle(
       line,
@@ -157,12 +148,6 @@ proof fn step_keeps_inner_triangle(
       kept[kept.size - 1].point,
       end,
     )
-  } else {
-    unfold plane.inner_triangle(line, apex, corner.point, end)
-  }
-
-  if line.at(corner.point) >= 0 {
-    fan_grows(apex, before, corner, if line.at(end) >= 0 { end } else { kept[kept.size - 1].point })
   }
 
   if line.at(corner.point) < 0 and line.at(end) >= 0 {
@@ -170,8 +155,6 @@ proof fn step_keeps_inner_triangle(
     entry = if line.at(end) == 0 { end } else { kept[kept.size - 1].point }
     plane.triangle_is_flat(line, apex, exit, entry)
     rational.zero_adds_nothing(so_far, plane.triangle(apex, exit, entry))
-    prove fan(apex, before, entry) == so_far
-    fan_grows(apex, before, kept[kept.size - 1], end)
   }
 }
 
@@ -195,8 +178,6 @@ proof fn step_is_measured(
 
   (corner, end) = (polygon.corners[index], polygon.end_of(index))
   edge_bounds_polygon(polygon, index)
-  unfold is_convex_so_far(polygon, line, before, corner.point)
-  unfold is_measured_so_far(polygon, line, start, steps, before, corner.point)
   prove every apex: Point {
     if line.at(apex) == 0 {
       inner_fan(polygon, line, apex, start).plus(kept_fan(line, apex, kept, end))
@@ -227,8 +208,6 @@ proof fn second_lap_repeats_first(polygon: Polygon, line: Line, apex: Point, edg
       inner_fan(polygon, line, apex, edges - 1),
       inner_blade(polygon, line, apex, edges - 1),
     )
-  } else {
-    rational.zero_adds_nothing(lap, rational.zero())
   }
 }
 
@@ -253,8 +232,6 @@ proof fn part_is_measured(polygon: Polygon, line: Line, start: Int, part: Polygo
 
   claim has_inner_area(part, polygon, line)
 
-  unfold is_cut_or_whole(polygon, line, start, size, part.corners)
-  unfold is_measured_so_far(polygon, line, start, size, part.corners, first)
   prove every apex: Point {
     if line.at(apex) == 0 { part.measure() == inner_fan(polygon, line, apex, size) }
   } by {
@@ -290,8 +267,6 @@ proof fn sides_share_fan(polygon: Polygon, line: Line, flipped: Line, apex: Poin
       inner_fan(polygon, flipped, apex, index),
       inner_blade(polygon, flipped, apex, index),
     )
-  } else {
-    rational.zero_adds_nothing(rational.zero(), rational.zero())
   }
 }
 

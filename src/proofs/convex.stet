@@ -53,13 +53,6 @@ proof fn edge_bounds_polygon(polygon: Polygon, index: Int) {
   require 0 <= index < polygon.corners.size
   claim polygon.corners[index].onward.runs(polygon.corners[index].point, polygon.end_of(index))
   claim are_within(polygon.corners, polygon.corners[index].onward)
-
-  unfold is_convex(polygon.corners)
-}
-
-proof fn add_forward_edge(path: [Corner], corner: Corner, end: Point) {
-  require heads_forward(path, corner.point), corner.onward.advance(corner.point, end) > 0
-  claim heads_forward(path + [corner], end)
 }
 
 proof fn step_is_convex(
@@ -77,16 +70,10 @@ proof fn step_is_convex(
   corner = polygon.corners[index]
   end = polygon.end_of(index)
   edge_bounds_polygon(polygon, index)
-  unfold is_convex_so_far(polygon, line, before, corner.point)
-  unfold is_convex_so_far(polygon, line, kept, end)
-  if line.at(corner.point) >= 0 and line.at(end) >= 0 { add_forward_edge(before, corner, end) }
 
   if line.at(corner.point) >= 0 and line.at(end) < 0 {
     exit = kept[kept.size - 1].point
     plane.parts_run_forward(line, corner.onward, corner.point, exit, end)
-    if line.at(corner.point) > 0 { add_forward_edge(before, corner, exit) }
-    prove is_exit(polygon, line, exit)
-    prove heads_forward(kept[..kept.size - 1], exit)
   }
 
   if line.at(corner.point) < 0 and line.at(end) >= 0 {
@@ -94,11 +81,6 @@ proof fn step_is_convex(
     entry = if line.at(end) == 0 { end } else { kept[kept.size - 1].point }
     plane.parts_run_forward(line, corner.onward, corner.point, entry, end)
     cut_runs_forward(polygon, line, index, exit.point, entry)
-    prove heads_forward(before, entry) by {
-      add_forward_edge(before[..before.size - 1], exit, entry)
-    }
-
-    if line.at(end) > 0 { add_forward_edge(before, kept[kept.size - 1], end) }
   }
 }
 
@@ -143,7 +125,6 @@ proof fn no_line_holds_a_polygon(polygon: Polygon, line: Line, other: Line) {
   if corners.find_where(corner => reaches_inside(corners, corner.onward)) is some(base)
       and corners.find_where(corner => corners[base].onward.at(corner.point) > 0) is some(tip) {
     (from, to) = (corners[base].point, polygon.end_of(base))
-    edge_bounds_polygon(polygon, base)
     plane.inner_side_is_left(corners[base].onward, from, to, corners[tip].point)
     plane.no_line_holds_a_triangle(line, other, from, to, corners[tip].point)
   }
@@ -181,12 +162,6 @@ proof fn step_is_cut_or_whole(
   require is_cut_or_whole(polygon, line, start, steps, before)
 
   claim is_cut_or_whole(polygon, line, start, steps + 1, kept)
-
-  unfold is_convex_so_far(polygon, line, before, polygon.corners[index].point)
-  unfold is_cut_or_whole(polygon, line, start, steps, before)
-  unfold is_cut_or_whole(polygon, line, start, steps + 1, kept)
-  prove every corner in before { kept.has(corner) }
-  prove kept.has(polygon.corners[index]) or any corner in kept { corner.onward == line }
 }
 
 // The part isn't flat, since it has either the whole polygon's corners or one that's off the line.
@@ -197,8 +172,6 @@ proof fn part_is_convex(polygon: Polygon, line: Line, start: Int, kept: [Corner]
   require is_cut_or_whole(polygon, line, start, polygon.corners.size, kept)
   claim is_convex(kept)
 
-  unfold is_convex(kept)
   unfold is_convex(polygon.corners)
-  unfold is_convex_so_far(polygon, line, kept, kept[0].point)
   unfold is_cut_or_whole(polygon, line, start, polygon.corners.size, kept)
 }

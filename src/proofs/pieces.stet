@@ -12,8 +12,6 @@ proof fn a_piece_adds_area(area: Rational, piece: Polygon) {
   claim area.is_below(area.plus(piece.measure()))
 
   area_is_positive(piece)
-  rational.zero_adds_nothing(area, rational.zero())
-  rational.plus_keeps_order(rational.zero(), piece.measure(), area)
 }
 
 pub proof fn any_piece_has_area(pieces: [Polygon]) {
@@ -32,7 +30,6 @@ proof fn totals_join(first: [Polygon], second: [Polygon]) {
   if second.last() is some(last) {
     others = second[..second.size - 1]
     totals_join(first, others)
-    prove (first + second)[..first.size + others.size] == first + others
     rational.plus_associates(total_measure(first), total_measure(others), last.measure())
   } else {
     rational.zero_adds_nothing(total_measure(first), rational.zero())
@@ -47,9 +44,7 @@ proof fn next_piece_adds_no_area(pieces: [Polygon], done: Int, before: [Polygon]
   claim is_same_or_smaller(left, pieces[..done + 1])
 
   (added, earlier, next) = (left[before.size..], pieces[..done], pieces[done..done + 1])
-  prove left == before + added and pieces[..done + 1] == earlier + next and next == [pieces[done]]
   totals_join(before, added)
-  totals_join(earlier, next)
   rational.sums_keep_order(
     total_measure(before),
     total_measure(earlier),
@@ -99,13 +94,6 @@ proof fn cut_keeps_tiling(
 
   claim is_tiled_so_far(polygon, edges, done + 1, pieces + [outside], inside)
 
-  unfold is_tiled_so_far(polygon, edges, done, pieces, rest)
-  unfold is_tiled_so_far(polygon, edges, done + 1, pieces + [outside], inside)
-  prove every point: Point {
-    is_inside(edges[..done + 1], point)
-      == (is_inside(edges[..done], point) and edges[done].at(point) >= 0)
-  }
-
   prove every point: Point {
     holders(pieces + [outside], point)
       == holders(pieces, point) + (if outside.surrounds(point) { 1 } else { 0 })
@@ -135,9 +123,6 @@ proof fn next_piece_keeps_tiling(
     is_remainder([pieces[done]], edges, left[before.size..])
   claim is_remainder(pieces[..done + 1], edges, left)
 
-  prove left == before + left[before.size..]
-    and pieces[..done + 1] == pieces[..done] + [pieces[done]]
-
   remainders_join(pieces[..done], [pieces[done]], edges, before, left[before.size..])
 }
 
@@ -153,5 +138,4 @@ proof fn remainders_join(
 
   unfold is_remainder(first, edges, first_left)
   unfold is_remainder(second, edges, second_left)
-  unfold is_remainder(first + second, edges, first_left + second_left)
 }

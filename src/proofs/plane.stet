@@ -145,7 +145,6 @@ pub proof fn parts_run_forward(line: Line, carrier: Line, from: Point, middle: P
   claim line.at(to) == 0 or carrier.runs(middle, to)
 
   depth_follows_veer(carrier, line, from, to)
-  prove if line.at(from) > line.at(to) { veer(carrier, line) > 0 } else { veer(carrier, line) < 0 }
   depth_follows_veer(carrier, line, from, middle)
   depth_follows_veer(carrier, line, middle, to)
 }
@@ -215,6 +214,5 @@ pub proof fn entry_is_ahead(
   }
 
   prove outward.at(entry) > 0 by { spread_from(entry, outward, line, inward) }
-  prove veer(line, outward) < 0
   depth_follows_veer(line, outward, exit, entry)
 }

@@ -22,8 +22,6 @@ proof fn rays_start_at_the_sample(edge: Line, light_height: Int, sample: Point) 
     if light_height > 0 {
       ray_side(edge, 0, light_height, sample, target).sign() == edge.at(sample).sign()
     }
-  } by {
-    ray_passes_on_same_side(edge, 0, light_height, sample, target, sample)
   }
 }
 

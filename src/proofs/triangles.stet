@@ -103,11 +103,8 @@ pub proof fn sides_share_triangle(line: Line, flipped: Line, apex: Point, from: 
   (inside, outside) =
     (inner_triangle(line, apex, from, to), inner_triangle(flipped, apex, from, to))
   (full, unit) = (turn(from, to, apex), turn_per_area(apex, from, to))
-  unfold inner_triangle(line, apex, from, to)
-  unfold inner_triangle(flipped, apex, from, to)
   if line.at(from) == 0 and line.at(to) == 0 { triangle_is_flat(line, apex, from, to) }
   if inside.top == 0 { rational.zero_adds_nothing(outside, inside) }
-  if outside.top == 0 { rational.zero_adds_nothing(inside, outside) }
   if line.at(from) > 0 > line.at(to) { shares_add_up(line, flipped, from, to, full, unit) }
   if line.at(to) > 0 > line.at(from) { shares_add_up(line, flipped, to, from, full, unit) }
 }
@@ -130,7 +127,6 @@ proof fn shares_add_up(
   claim ratio(inside, unit).plus(ratio(outside, bottom * depth(flipped, outer, inner)))
     == ratio(top, bottom)
 
-  prove depth(flipped, outer, inner) == depth(line, inner, outer)
   rational.tops_add(inside, outside, unit)
   rational.ratios_are_equal(inside + outside, unit, top, bottom)
 }
