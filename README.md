@@ -65,14 +65,38 @@ The exit code is 0 for success, 1 if the render disagrees, 2 for bad input and 3
 On four cores, 512x512 samples took under a second with 20 scattered blockers, and 26 seconds with 1,000. A sample takes longer the more blockers hide a part of its light.
 
 ## What's proved
-These hold for every call that returns.
-- The light is cut into pieces, so that each point that the sample sees is in exactly one piece, and no other point is in any. So overlapping blockers never hide a point twice, and none leaks. This leaves out the points on the light's border, and those whose ray meets the line of a blocker's edge.
-- With the same exceptions, adding a blocker never reveals a point, and adding one above the light hides none.
-- Adding, multiplying, dividing and comparing numbers is exact at any size. That canceling a fraction leaves no remainder is checked on every call.
-- A fraction counts as full shadow, and is drawn black, only if it's exactly 0. It counts as full light, and is drawn white, only if it's exactly 1.
+These hold for every call that returns. They start from the numbers that were read, and end before any number is turned into text.
+
+**Shapes and samples**
+- A shape that's accepted is convex, and has a positive area. Its corners are among those that were given, none of them comes twice, and none that was given is outside it.
+- A blocker from the floor to the light's height hides a point exactly when the ray to that point meets it, edges included.
+- Each sample is at the center of its cell.
+
+**The points that a sample sees.** These leave out the points on the light's border, and those whose ray meets the line of a blocker's edge above the floor.
+- The light is cut into convex pieces, so that each point that the sample sees is in exactly one piece, and no other point is in any. So overlapping blockers never hide a point twice, and none leaks.
+- Adding a blocker anywhere in the list never reveals a point.
+- A sample that sees even one point isn't in full shadow, and one that misses even one isn't in full light.
+
+**The fraction**
+- It's the pieces' total area over the light's, where each area is the shoelace formula's. A cut neither loses area nor adds any.
+- It's from 0 to 1. It's 0 exactly when no piece is left, and 1 exactly when the light is uncut.
+- Blockers above the light or below the floor leave it unchanged, wherever they're listed.
+- Listing more blockers after the others never raises it.
+- It's 0 if a blocker on the floor covers or touches the sample.
+- Adding, multiplying, dividing and comparing numbers is exact at any size.
+
+**Pictures**
+- A fraction counts as full shadow, and is drawn black, only if it's exactly 0. It counts as full light, and is drawn white, only if it's exactly 1. Any other takes the nearest gray level that's neither.
 - A pixel is judged to agree exactly when the rule above says so. Without `--tolerance`, any light in full shadow is judged a leak, and any darkening of full light a false shadow.
+- `check` only takes a render of the floor's size, and judges each sample against the pixel in its own column and row. It prints one entry for each sample that disagrees, in order, and nothing for any other. It counts just those, and succeeds exactly when there are none.
+
+## What's checked at run time
+That canceling a fraction leaves no remainder, and that the two lines that make a new corner aren't parallel, are checked on every call. The tool would stop with exit code 101 if either were false.
 
 ## What's only tested
-- Measuring the pieces' areas and adding them up, and so the final fraction. It's compared with an independent model on generated scenes, which also try adding, repeating and reordering blockers, and with a closed form on a large scene.
-- A sample that's in line with the edge of a blocker on the floor, since the proof leaves out all its rays.
-- Reading scenes, options and pictures, turning corners into convex outlines, placing the samples, pairing them with pixels, and printing fractions in their lowest terms.
+Generated scenes are compared with an independent model, which measures strips of the light and not pieces. Some are run as files through all four commands, with numbers of up to about 200 bits, and with generated renders. Large scenes are compared with a closed form.
+- That the fraction doesn't depend on how the light happened to be cut. So it's only tested that reordering or repeating blockers changes nothing, and that one that's inserted before others never raises the fraction.
+- That every valid shape is accepted, and that the light has to be a rectangle.
+- Reading scenes, options and pictures, and refusing malformed ones.
+- The wording of all that's printed, including that fractions are in their lowest terms, and that each command is given the right scene and options.
+- That the tool finishes, and doesn't panic.
