@@ -41,6 +41,10 @@ test "a mistake is reported with its line" {
   expect refusal("# A note\n{mistake.line}\n{example}") == "line 2: {mistake.message}"
 }
 
+test "a comment that ends with Unicode's line separator doesn't swallow the next blocker" {
+  expect refusal("{example}# A roof\u{2028}blocker 5 -9,-9 9,9") != "accepted"
+}
+
 test "a scene has one light and one floor" {
   expect refusal("floor 1x1 0,0 1,1") == "there's no light line"
   expect refusal("light 1 0,0 1,1") == "there's no floor line"
