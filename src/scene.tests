@@ -1,3 +1,6 @@
+import random
+import ./drawn
+
 const example = "light 10 -4,-4 4,4\nblocker 5 0,0 1,0 0,1\nfloor 1x1 -1,-1 1,1\n"
 
 fn refusal(text: Str) -> Text {
@@ -43,6 +46,29 @@ test "a mistake is reported with its line" {
 
 test "a comment that ends with Unicode's line separator doesn't swallow the next blocker" {
   expect refusal("{example}# A roof\u{2028}blocker 5 -9,-9 9,9") != "accepted"
+}
+
+// Besides LF and CR LF, Unicode's Annex 14 says that a line must break after each of these.
+const other_breaks: List<Text> = ["\u{b}", "\u{c}", "\r", "\u{85}", "\u{2028}", "\u{2029}"]
+
+test "whatever its comments say and however its lines end, a scene loses no line" (
+  seed: u64,
+  remark: List<Char>,
+) {
+  var rng = random.new(seed)
+  plain = drawn.draw_scene_file(edit rng).text
+  lines = plain.lines()
+  comment = remark.map(char => "{char}").filter(c => c != "\n" and not other_breaks.has(c)).join("")
+  ended = lines.map(line => "{line} # {comment}" + ["\n", "\r\n"][rng.below(2)])
+  expect parse(ended.join("")) == parse(plain)
+
+  at = rng.below(lines.size - 1)
+  for ending in other_breaks {
+    for tail in ["", " # {comment}"] {
+      text = ended[..at].join("") + lines[at] + tail + ending + ended[at + 1..].join("")
+      expect refusal(text).starts_with("line {at + 1}: a line must end with LF or CR LF")
+    }
+  }
 }
 
 test "a scene has one light and one floor" {
