@@ -18,7 +18,7 @@
 ## Other rules
 - A shape's corners may run either way around, lie along an edge, or repeat the one before, and the last may repeat the first. A shape with no area, or one that isn't convex, is refused wherever it is, even above the light.
 - The light has to be above the floor, and has exactly four corners.
-- A scene's lines may come in any order, and `#` starts a comment. They end with LF or CR LF, and a CR in the middle of one is refused.
+- A scene's lines may come in any order, and `#` starts a comment. They end with LF or CR LF. Any other line break (CR, vertical tab, form feed, U+0085, U+2028 or U+2029) is refused, even in a comment, except that a CR or a form feed counts as a space at either end of a line.
 - A floor has at most 2,000,000,000 columns and as many rows, so that its samples can be numbered in 64 bits.
 - A render is refused if its size isn't the floor's, or if it has data before its P2 or P5, or after its last pixel.
 - A tolerance is a decimal or a ratio from 0 to 1, and is 0 unless it's given. It doesn't add to the allowance for rounding.

@@ -29,10 +29,23 @@ pub fn parse(text: Str) -> Scene {
   Scene { light, blockers: draft.blockers, grid }
 }
 
+// Unicode's other line breaks. An editor may show a line that has one as two lines, and a comment
+// in the first would hide the second.
+table stray_break(char: Char) -> Str? {
+  '\r'       => "CR alone"
+  '\u{b}'    => "a vertical tab"
+  '\u{c}'    => "a form feed"
+  '\u{85}'   => "U+0085"
+  '\u{2028}' => "U+2028"
+  '\u{2029}' => "U+2029"
+  else       => none
+}
+
 fn words_of(line: Str) -> List<Str> {
-  // An editor may show this as two lines, and a comment in the first would hide the second.
-  if line.trim().has('\r') {
-    fail error("a line must end with LF or CR LF, and not CR alone")
+  for char in line.trim().chars {
+    if stray_break(char) is some(name) {
+      fail error("a line must end with LF or CR LF, and not {name}")
+    }
   }
 
   (content, _) = line.cut('#')

@@ -45,7 +45,8 @@ test "a mistake is reported with its line" {
 }
 
 test "a comment that ends with Unicode's line separator doesn't swallow the next blocker" {
-  expect refusal("{example}# A roof\u{2028}blocker 5 -9,-9 9,9") != "accepted"
+  expect refusal("{example}# A roof\u{2028}blocker 5 -9,-9 9,9")
+    == "line 4: a line must end with LF or CR LF, and not U+2028"
 }
 
 // Besides LF and CR LF, Unicode's Annex 14 says that a line must break after each of these.
