@@ -184,3 +184,11 @@ pub fn is_convex(corners: [(Int, Int)]) -> Bool {
 
   turns.size == 1 and reversals == 2
 }
+
+// Whether four corners go around a rectangle, whose diagonals halve each other and are as long.
+pub fn is_rectangle(corners: [(Int, Int)]) -> Bool {
+  [a, b, c, d] = corners else return false
+  is_convex(corners)
+    and (a.0 + c.0, a.1 + c.1) == (b.0 + d.0, b.1 + d.1)
+    and (a.0 - c.0).pow(2) + (a.1 - c.1).pow(2) == (b.0 - d.0).pow(2) + (b.1 - d.1).pow(2)
+}

@@ -1,5 +1,6 @@
 import random
 import ./drawn
+import ./model
 
 const example = "light 10 -4,-4 4,4\nblocker 5 0,0 1,0 0,1\nfloor 1x1 -1,-1 1,1\n"
 
@@ -18,6 +19,24 @@ test "comments, spacing, the order of lines and a byte-order mark don't matter" 
 test "a light may be turned" {
   scene = parse("light 2 0,0 2,1 0,5 -2,4\nblocker 2 0,0 9,9\nfloor 1x1 0,0 1,1")
   expect "{scene.visible_fraction(0)}" == "1/2"
+}
+
+fn is_accepted_as_light(corners: [(Int, Int)]) -> Bool {
+  outline = corners.map(((x, y)) => "{x},{y}").join(" ")
+  refusal("light 1 {outline}\nfloor 1x1 0,0 1,1") == "accepted"
+}
+
+test "four corners on a 4 by 3 grid make a light just if the model calls them a rectangle" {
+  for code in 0..Int(12).pow(4) {
+    corners = [1, 12, 144, 1728].map(place => (code / place % 4, code / place / 4 % 3))
+    expect is_accepted_as_light(corners) == model.is_rectangle(corners)
+  }
+}
+
+test "a light can't have a fifth corner, whether that cuts off another or lies along an edge" {
+  corners: List<(Int, Int)> = [(each(1, 0), 0), (2, 0), (2, 2), (0, 2), (0, 1)]
+  start = each(0..5)
+  expect not is_accepted_as_light(corners[start..] + corners[..start])
 }
 
 table Mistake | line: Str                   | message: Str {
