@@ -161,8 +161,12 @@ test "check refuses a bad render or tolerance" with scenarios {
     expect run_command("check corner short")
       == refusal("short: it has fewer pixels than its header says")
     expect run_command("check corner missing") == refusal("missing: no such file or folder")
-    refused = run_command("check corner white --tolerance 5")
-    expect refused.exit_code == 2 and refused.stderr.contains("from 0 to 1")
+    for option in ["--tolerance", "--partial-tolerance"] {
+      for value in ["5", "1.000000000000000000001", "1/0"] {
+        refused = run_command("check corner white {option} {value}")
+        expect refused.exit_code == 2 and refused.stderr.contains("from 0 to 1")
+      }
+    }
   })
 }
 

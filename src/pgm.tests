@@ -5,6 +5,18 @@ test "a plain picture may have comments and any spacing" {
     == Picture { columns: 3, rows: 1, white: 9, levels: [0, 9, 4] }
 }
 
+test "a comment in a picture ends at an LF or a CR" {
+  ending = each("\n", "\r", "\r\n")
+  expect decode("P2 #a{ending}2 1 9 #b{ending}3 4").levels == [3, 4]
+}
+
+test "raw pixels follow the white level after one space, and no comment" {
+  expect decode(
+    each("P5 1 1 255#", "P5 1 1 255#a", "P5 1 1 255#\na", "P5 1 1 255#\n\na")
+  ) fails :bad_header
+  expect decode("P5 1 1 255\n#\na") fails :too_long
+}
+
 test "raw pixels that look like spaces or comments are still pixels" {
   expect decode("P5\n3 1\n255\n\n# ").levels == [10, 35, 32]
 }
