@@ -51,6 +51,13 @@ pub fn fault_in(pixel: Pixel, visible: Fraction, tolerances: Tolerances) -> Faul
     (fault is :leak | :too_bright) == (pixel.level * visible.bottom() > visible.top() * pixel.white)
   }
 
+  // Whatever the tolerances, only full shadow can leak, and only full light be falsely shadowed.
+  claim if result is some(fault) {
+    (fault == :leak) == (visible.top() == 0)
+      and (fault == :false_shadow)
+        == (visible.top() == visible.bottom() and pixel.level < pixel.white)
+  }
+
   region = shadow.region_of(visible)
   tolerance = if region == :partial { tolerances.partial } else { tolerances.full }
 

@@ -46,6 +46,10 @@ Tolerance is FromText {
 }
 
 fn Check.tolerances(self) -> Tolerances {
+  // Nothing but --tolerance excuses a leak or a false shadow.
+  claim if @tolerance is some(given) { result.full == given.share } else { result.full.top() == 0 }
+  claim result.partial == (@partial_tolerance?.share else result.full)
+
   full = @tolerance?.share else fraction.of_int(0)
   Tolerances { full, partial: @partial_tolerance?.share else full }
 }
@@ -146,6 +150,11 @@ fn report_count(wrong: Int, count: Int) -> u8 {
 }
 
 fn run(command: Command) -> u8 {
+  // The render is checked with the user's tolerances, and the verdict is the exit code.
+  claim if succeeds and command is :check(_, _, options) {
+    check(tolerances: options.tolerances()) returned result
+  }
+
   match command {
     :fractions(file) => {
       given = read_scene(file)
@@ -174,6 +183,10 @@ fn report_error(exit_code: u8, message: Str) -> u8 {
 }
 
 fn main() -> u8 {
+  // Bad input or lost output never passes for success.
+  claim if result == 0 and run called { run returned 0 }
+  claim if run returned 0 { result == 0 }
+
   options = cli.read<Options>("softshadow") catch e { return cli.report(e) }
   run(options.command) catch failure {
     match failure {
