@@ -60,9 +60,9 @@ A pixel agrees if it's the exact fraction rounded up or down to a gray level, or
     2 0 4,4 shadow 0 leak 3/255
     the render disagrees at 1 of 6 samples
 
-The exit code is 0 for success, 1 if the render disagrees, 2 for bad input and 3 if output was lost.
+The exit code is 0 for success, 1 if the render disagrees, 2 for bad input and 3 if output was lost. If the reader of a pipe goes away, as `head` does, it's 141.
 
-On four cores, 512x512 samples took under a second with 20 scattered blockers, and 26 seconds with 1,000. A sample takes longer the more blockers hide a part of its light.
+On four cores, 512x512 samples took under a second with 20 scattered blockers, and 26 seconds with 1,000. A sample's time grows faster than the number of blockers that hide a part of its light: one sample took 5 seconds under 4,000 small triangles, and 19 under a lattice of 800 slats. It also grows with the square of a blocker's corners: 32x32 samples took half a second under a disc with 256, and 6 seconds with 1,024.
 
 ## What's proved
 These hold for every call that returns. They start from the numbers that were read, and end before any number is turned into text.
@@ -87,8 +87,8 @@ These hold for every call that returns. They start from the numbers that were re
 
 **Pictures**
 - A fraction counts as full shadow, and is drawn black, only if it's exactly 0. It counts as full light, and is drawn white, only if it's exactly 1. Any other takes the nearest gray level that's neither.
-- A pixel is judged to agree exactly when the rule above says so. Without `--tolerance`, any light in full shadow is judged a leak, and any darkening of full light a false shadow.
-- `check` only takes a render of the floor's size, and judges each sample against the pixel in its own column and row. It prints one entry for each sample that disagrees, in order, and nothing for any other. It counts just those, and succeeds exactly when there are none.
+- A pixel is judged to agree exactly when the rule above says so. Without `--tolerance`, any light in full shadow is judged a leak, and any darkening of full light a false shadow. Nothing else is ever given those names.
+- `check` only takes a render of the floor's size, and judges each sample against the pixel in its own column and row. It prints something for each sample that disagrees, in order, and nothing for any other. It counts just those, and once it has printed them, its exit code is 0 exactly when there are none. A command that fails never exits with 0.
 
 ## What's checked at run time
 That canceling a fraction leaves no remainder, and that the two lines that make a new corner aren't parallel, are checked on every call. The tool would stop with exit code 101 if either were false.
@@ -98,5 +98,6 @@ Generated scenes are compared with an independent model, which measures strips o
 - That the fraction doesn't depend on how the light happened to be cut. So it's only tested that reordering or repeating blockers changes nothing, and that one that's inserted before others never raises the fraction.
 - That every valid shape is accepted, and that the light has to be a rectangle.
 - Reading scenes, options and pictures, and refusing malformed ones.
-- The wording of all that's printed, including that fractions are in their lowest terms, and that each command is given the right scene and options.
+- That each command is given the right files, and that `fractions`, `map` and `image` print each sample's own answer.
+- The wording of all that's printed, including the column, row and fault in each of `check`'s entries, and that fractions are in their lowest terms.
 - That the tool finishes, and doesn't panic.
