@@ -88,7 +88,7 @@ These hold for every call that returns. They start from the numbers that were re
 **Pictures**
 - A fraction counts as full shadow, and is drawn black, only if it's exactly 0. It counts as full light, and is drawn white, only if it's exactly 1. Any other takes the nearest gray level that's neither.
 - A pixel is judged to agree exactly when the rule above says so. Without `--tolerance`, any light in full shadow is judged a leak, and any darkening of full light a false shadow. Nothing else is ever given those names.
-- `check` only takes a render of the floor's size, and judges each sample against the pixel in its own column and row. It prints something for each sample that disagrees, in order, and nothing for any other. It counts just those, and once it has printed them, its exit code is 0 exactly when there are none. A command that fails never exits with 0.
+- `check` only takes a render of the floor's size, and judges each sample against the pixel in its own column and row. It prints something for each sample that disagrees, in order, and nothing for any other. It counts just those, and once it has printed them, its exit code is 0 exactly when there are none. Once its options have been read, a command that fails never exits with 0.
 
 ## What's checked at run time
 That canceling a fraction leaves no remainder, and that the two lines that make a new corner aren't parallel, are checked on every call. The tool would stop with exit code 101 if either were false.
