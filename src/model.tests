@@ -16,28 +16,30 @@ pub fn ratio(top: Int, bottom: Int = 1) -> Ratio {
   Ratio { top: Integer.from_int(top), bottom: Integer.from_int(bottom) }
 }
 
-fn Ratio.add(self, other: Ratio) -> Ratio {
+pub fn Ratio.add(self, other: Ratio) -> Ratio {
   Ratio {
     top: @top.mul(other.bottom).add(other.top.mul(@bottom)),
     bottom: @bottom.mul(other.bottom),
   }
 }
 
-fn Ratio.sub(self, other: Ratio) -> Ratio { @add(Ratio { ..other, top: other.top.neg() }) }
+pub fn Ratio.sub(self, other: Ratio) -> Ratio { @add(Ratio { ..other, top: other.top.neg() }) }
 
-fn Ratio.mul(self, other: Ratio) -> Ratio {
+pub fn Ratio.mul(self, other: Ratio) -> Ratio {
   Ratio { top: @top.mul(other.top), bottom: @bottom.mul(other.bottom) }
 }
 
 pub fn Ratio.times(self, factor: Integer) -> Ratio { Ratio { ..self, top: @top.mul(factor) } }
 
-fn Ratio.div(self, other: Ratio) -> Ratio {
+pub fn Ratio.div(self, other: Ratio) -> Ratio {
   @mul(Ratio { top: other.bottom.mul_int(other.top.sign()), bottom: other.top.abs() })
 }
 
+pub fn Ratio.sign(self) -> Int { @top.sign() }
+
 fn Ratio.is_below(self, other: Ratio) -> Bool { @sub(other).top.negative }
 
-fn Ratio.reduced(self) -> Ratio {
+pub fn Ratio.reduced(self) -> Ratio {
   common = @top.magnitude.gcd(@bottom.magnitude).to_integer()
   top = @top.div_rem_floor(common) else panic("the bottom is positive")
   bottom = @bottom.div_rem_floor(common) else panic("the bottom is positive")
