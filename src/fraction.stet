@@ -78,6 +78,18 @@ pub fn Fraction.add(self, other: Fraction) -> Fraction {
   }
 }
 
+pub fn Fraction.mul(self, other: Fraction) -> Fraction {
+  claim result.is_ratio(@top() * other.top(), @bottom() * other.bottom())
+
+  // Canceling first keeps the greatest common divisors short.
+  one = Fraction(@numerator, other.denominator)
+  two = Fraction(other.numerator, @denominator)
+  Fraction {
+    numerator: one.numerator.mul(two.numerator),
+    denominator: one.denominator.mul(two.denominator),
+  }
+}
+
 pub fn Fraction.div(self, divisor: Fraction) -> Fraction {
   require divisor.numerator.sign() > 0
   claim result.is_ratio(@top() * divisor.bottom(), @bottom() * divisor.top())

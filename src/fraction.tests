@@ -14,6 +14,10 @@ test "a sum is in its lowest terms" (a: Int, b: Positive, c: Int, d: Positive) {
   expect ratio(a, b).add(ratio(c, d)) == Fraction(top, Whole(b).mul(Whole(d)))
 }
 
+test "a product is in its lowest terms" (a: Int, b: Positive, c: Int, d: Positive) {
+  expect ratio(a, b).mul(ratio(c, d)) == Fraction(Whole(a).mul(Whole(c)), Whole(b).mul(Whole(d)))
+}
+
 test "a quotient is in its lowest terms" (a: Int, b: Positive, c: Positive, d: Positive) {
   expect ratio(a, b).div(ratio(c, d)) == Fraction(Whole(a).mul(Whole(d)), Whole(b).mul(Whole(c)))
 }

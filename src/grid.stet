@@ -1,5 +1,6 @@
 // The samples on the floor, which are laid out like the pixels of a picture taken from above.
 import ./plane { Point }
+import ./polygon { Polygon }
 import ./whole { Whole }
 
 part proofs/grid
@@ -66,7 +67,30 @@ pub fn Grid.sample(self, index: Int) -> Point {
   center
 }
 
-test "samples are at the centers of their cells, from the top left" {
+// Returns the top left corner of the cell in this column and row, which may be one past the last.
+fn Grid.corner(self, column: Int, row: Int) -> Point {
+  w = Whole(@size())
+  x = @left.mul(w).add(@right.sub(@left).mul(Whole(column * @rows)))
+  y = @top.mul(w).sub(@top.sub(@bottom).mul(Whole(row * @columns)))
+  common = w.gcd(x).gcd(y)
+  Point(x.exact_div(common), y.exact_div(common), w.exact_div(common))
+}
+
+// Returns a sample's whole cell.
+pub fn Grid.cell(self, index: Int) -> Polygon {
+  require 0 <= index < @size()
+
+  (column, row) = (@column(index), @row(index))
+  corners = [
+    @corner(column, row + 1),
+    @corner(column + 1, row + 1),
+    @corner(column + 1, row),
+    @corner(column, row),
+  ]
+  Polygon(corners) catch _ { panic("a floor has an area") }
+}
+
+test "cells run from the top left, with their samples at their centers" {
   grid = Grid {
     columns: 3,
     rows: 2,
@@ -78,6 +102,9 @@ test "samples are at the centers of their cells, from the top left" {
 
   expect List.filled_by(grid.size(), index => "{grid.sample(index)}").join(" ")
     == "-2/3,15/4 0,15/4 2/3,15/4 -2/3,5/4 0,5/4 2/3,5/4"
+  expect grid.cell(2).corners.map(corner => "{corner.point}").join(" ") == "1/3,5/2 1,5/2 1,5 1/3,5"
+  expect grid.cell(3).corners.map(corner => "{corner.point}").join(" ")
+    == "-1,0 -1/3,0 -1/3,5/2 -1,5/2"
 }
 
 test "the last sample of the largest grid is exact" {
@@ -92,4 +119,5 @@ test "the last sample of the largest grid is exact" {
   }
 
   expect "{grid.sample(grid.size() - 1)}" == "3999999999/4000000000,1/4000000000"
+  expect "{grid.cell(grid.size() - 1).corners[3].point}" == "1999999999/2000000000,1/2000000000"
 }
