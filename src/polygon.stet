@@ -198,6 +198,20 @@ fn after(index: Int, size: Int) -> Int {
   if index == size - 1 { 0 } else { index + 1 }
 }
 
+fn previous(index: Int, size: Int) -> Int {
+  if index == 0 { size - 1 } else { index - 1 }
+}
+
+// Returns both ends of the straight side that an edge is part of. They're the edge's own, unless
+// there are corners along that side.
+pub fn Polygon.side_ends(self, index: Int) -> (Point, Point) {
+  (line, size) = (@corners[index].onward, @corners.size)
+  var first = index, last = after(index, size)
+  while line.side(@corners[previous(first, size)].point) == 0 { first = previous(first, size) }
+  while line.side(@corners[after(last, size)].point) == 0 { last = after(last, size) }
+  (@corners[first].point, @corners[last].point)
+}
+
 pub fn Polygon.is_rectangle(self) -> Bool {
   @corners.size == 4
     and [1, 2, 3].all(at => @corners[at - 1].onward.is_perpendicular_to(@corners[at].onward))
@@ -396,4 +410,14 @@ pub fn subtract_from_each(take pieces: List<Polygon>, edges: [Line]) -> List<Pol
   }
 
   left
+}
+
+// Returns the part that's inside all the edges, or none if that has no area.
+pub fn Polygon.intersect(take self, edges: [Line]) -> Polygon? {
+  var part = self
+  for edge in edges {
+    if part.leaves(edge) { part = try part.clip(edge) }
+  }
+
+  part
 }

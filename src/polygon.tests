@@ -94,3 +94,17 @@ test "a polygon is clear of a shape that it touches, but not of one that it over
   expect box(0, 0, 4, 4).is_clear_of(box(4, 0, 8, 4).edges())
   expect not box(0, 0, 4, 4).is_clear_of(box(3, 3, 8, 8).edges())
 }
+
+test "two shapes intersect in what they share, unless that has no area" {
+  square = box(0, 0, 4, 4)
+  expect square.intersect(box(3, 2, 8, 8).edges())?.area() == fraction.of_int(2)
+  expect square.intersect(square.edges()) == square
+  expect square.intersect(each(box(4, 0, 8, 4), box(4, 4, 5, 5), box(6, 0, 8, 4)).edges()) is none
+}
+
+test "a side runs on past the corners that lie along it" {
+  triangle = shape([(2, 0), (3, 0), (4, 0), (0, 4), (0, 0)])
+  sides = List.filled_by(5, index => triangle.side_ends(index))
+  expect sides.map(((from, to)) => "{from} {to}").join("; ")
+    == "0,0 4,0; 0,0 4,0; 4,0 0,4; 0,4 0,0; 0,0 4,0"
+}
