@@ -254,10 +254,14 @@ pub fn Polygon.area(self) -> Fraction {
 }
 
 // Whether some of the polygon is on the line's inner side.
-fn Polygon.enters(self, line: Line) -> Bool { @corners.any(corner => line.side(corner.point) > 0) }
+pub fn Polygon.enters(self, line: Line) -> Bool {
+  @corners.any(corner => line.side(corner.point) > 0)
+}
 
 // Whether some of the polygon is on the line's outer side.
-fn Polygon.leaves(self, line: Line) -> Bool { @corners.any(corner => line.side(corner.point) < 0) }
+pub fn Polygon.leaves(self, line: Line) -> Bool {
+  @corners.any(corner => line.side(corner.point) < 0)
+}
 
 // Returns the part that's on the line's inner side, or none if that has no area.
 fn Polygon.clip(self, line: Line) -> Polygon? {

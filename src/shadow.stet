@@ -258,7 +258,7 @@ spec fn ray_side(edge: Line, height: Int, light_height: Int, sample: Point, targ
 
 // Projects a blocker's edge from the sample onto the light's plane. An edge on the floor gives a
 // line whose a and b are 0, so that the whole plane is on the sample's side of it.
-fn project(edge: Line, height: Whole, light_height: Whole, sample: Point) -> Line {
+pub fn project(edge: Line, height: Whole, light_height: Whole, sample: Point) -> Line {
   claim every target: Point {
     result.at(target) == ray_side(edge, height.value(), light_height.value(), sample, target)
   }
