@@ -16,5 +16,5 @@ test "a blocker that only touches the beam, or is out of its reach, is left out"
 }
 
 test "a blocker that only the rays near one corner meet is kept" {
-  expect edge_counts("blocker 5 3,0 9,9 0,3") == [1]
+  expect edge_counts("blocker 5 4,-1 9,9 -1,4") == [1]
 }
