@@ -1,5 +1,6 @@
 // A cell's beam is all the rays from any point of the cell to any point of the light. This finds
 // the blockers and edges that matter to it, which are usually few.
+import ./fraction { Fraction }
 import ./plane { Line, Point }
 import ./polygon { Polygon }
 import ./shadow { Blocker, Light }
@@ -7,6 +8,22 @@ import ./whole { Whole }
 
 // `from` and `to` are the ends of the whole straight side that the edge is part of.
 pub data Edge { line: Line, from: Point, to: Point }
+
+// Whether the edge crosses or touches the other's line, and doesn't lie along it.
+pub fn Edge.meets_line_of(self, other: Edge) -> Bool {
+  other.line.side(@from) != other.line.side(@to)
+}
+
+// The area of a parallelogram that has both edges as sides.
+pub fn Edge.span_with(self, other: Edge) -> Fraction {
+  area = plane.cross_product(@from, @to, other.from, other.to)
+  if area.numerator.sign() < 0 { area.neg() } else { area }
+}
+
+// How far inside the edge a point is, times the edge's length.
+pub fn Edge.depth_of(self, point: Point) -> Fraction {
+  plane.cross_product(@from, @to, @from, point)
+}
 
 // A level convex shape. A ray hits it by passing inside all of these edges.
 pub data Sheet { height: Whole, edges: List<Edge> }

@@ -78,6 +78,12 @@ pub fn Fraction.add(self, other: Fraction) -> Fraction {
   }
 }
 
+pub fn Fraction.neg(self) -> Fraction {
+  claim result.top() == -@top() and result.bottom() == @bottom()
+
+  Fraction { numerator: @numerator.neg(), denominator: @denominator }
+}
+
 pub fn Fraction.mul(self, other: Fraction) -> Fraction {
   claim result.is_ratio(@top() * other.top(), @bottom() * other.bottom())
 

@@ -161,6 +161,18 @@ pub fn swept_area(from: Point, to: Point) -> Fraction {
   Fraction(determinant(from.x, from.y, to.x, to.y), from.w.mul(to.w).mul(Whole(2)))
 }
 
+// The area of the parallelogram between two arrows, which is negative if the second points to the
+// right of the first.
+pub fn cross_product(from: Point, to: Point, other_from: Point, other_to: Point) -> Fraction {
+  (x, y) = arrow(from, to)
+  (other_x, other_y) = arrow(other_from, other_to)
+  Fraction(determinant(x, y, other_x, other_y), from.w.mul(to.w).mul(other_from.w).mul(other_to.w))
+}
+
+fn arrow(from: Point, to: Point) -> (Whole, Whole) {
+  (determinant(to.x, to.w, from.x, from.w), determinant(to.y, to.w, from.y, from.w))
+}
+
 fn determinant(a: Whole, b: Whole, c: Whole, d: Whole) -> Whole {
   claim result.value() == a.value() * d.value() - b.value() * c.value()
 
