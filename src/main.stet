@@ -7,10 +7,13 @@ import ./fraction { Fraction }
 import ./judge { Tolerances }
 import ./pgm { Picture }
 import ./report
-import ./scene { Scene }
+import ./scene { Extent, Scene }
 
 // Works out exactly how much of a rectangular light each sample of a floor sees.
-data Options { command: Command }
+data Options {
+  whole_cell: Bool,  // give each sample the mean over its whole cell, and not its center's fraction
+  command: Command,
+}
 
 Options is cli.Cli { command as "COMMAND" }
 
@@ -59,9 +62,12 @@ type Failure = bad_input(Text) | output_lost(Text)
 // Enough samples to keep every core busy, and few enough that any grid takes little memory.
 const batch_size = 4096
 
-fn read_scene(file: cli.File) -> Scene {
+fn read_scene(file: cli.File, extent: Extent) -> Scene {
+  claim if succeeds { result.extent == extent }
+
   text = io.read_text(file.path()) catch e { fail Failure.bad_input(e.unquoted()) }
-  scene.parse(text) catch e { fail Failure.bad_input("{file.text()}: {e.message}") }
+  given = scene.parse(text) catch e { fail Failure.bad_input("{file.text()}: {e.message}") }
+  Scene { ..given, extent }
 }
 
 fn read_render(file: cli.File, given: Scene) -> Picture {
@@ -149,28 +155,30 @@ fn report_count(wrong: Int, count: Int) -> u8 {
   io.report(if wrong == 0 { 0 } else { 1 }, "the render disagrees at {wrong} of {count} samples")
 }
 
-fn run(command: Command) -> u8 {
+fn run(command: Command, extent: Extent) -> u8 {
   // The render is checked with the user's tolerances, and the verdict is the exit code.
   claim if succeeds and command is :check(_, _, options) {
     check(tolerances: options.tolerances()) returned result
   }
 
+  claim before check(given, _, _) { given.extent == extent }
+
   match command {
     :fractions(file) => {
-      given = read_scene(file)
+      given = read_scene(file, extent)
       _ = print_samples(given.grid.size(), index => report.fraction_line(given, index))
     }
     :map(file) => {
-      given = read_scene(file)
+      given = read_scene(file, extent)
       _ = print_samples(given.grid.size(), index => report.map_cell(given, index))
     }
     :image(file) => {
-      given = read_scene(file)
+      given = read_scene(file, extent)
       print_all([pgm.header(given.grid.columns, given.grid.rows)])
       _ = print_samples(given.grid.size(), index => report.pixel_line(given, index))
     }
     :check(file, render_file, options) => {
-      given = read_scene(file)
+      given = read_scene(file, extent)
       return check(given, read_render(render_file, given), options.tolerances())
     }
   }
@@ -188,7 +196,7 @@ fn main() -> u8 {
   claim if run returned 0 { result == 0 }
 
   options = cli.read<Options>("softshadow") catch e { return cli.report(e) }
-  run(options.command) catch failure {
+  run(options.command, if options.whole_cell { :whole_cell } else { :center }) catch failure {
     match failure {
       :bad_input(message) => report_error(2, message)
       :output_lost(message) => report_error(3, message)

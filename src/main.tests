@@ -152,6 +152,114 @@ test "check lists and counts just the pixels that the model finds wrong" (seed: 
   })
 }
 
+// Runs a command with --whole-cell on a scene that has these lines.
+fn run_on_cells(command: Str, lines: [Str]) -> CommandResult {
+  write_file("cells", lines.join("\n"))
+  run_command("{command} cells --whole-cell")
+}
+
+test "fractions gives each cell's mean, at its center's position" with scenarios {
+  expected = """
+    0 0 -4,4 partial 241/256
+    1 0 0,4 partial 17/32
+    2 0 4,4 partial 31/256
+    0 1 -4,0 partial 31/32
+    1 1 0,0 partial 3/4
+    2 1 4,0 partial 17/32
+    """
+  with_tool(() => {
+    command = each("fractions corner --whole-cell", "fractions --whole-cell corner")
+    expect run_command(command) == CommandResult { stdout: "{expected}\n" }
+  })
+}
+
+test "a cell's mean counts blockers on the floor and the light, and none above" with scenarios {
+  lines = [
+    "light 10 -4,-4 4,4",
+    "blocker 0 0,0 6,4",
+    "blocker 0 5,0 8,0 8,3",
+    "blocker 10 2,-9 9,9",
+    "blocker 11 -99,-99 99,99",
+    "floor 3x1 0,0 12,4",
+  ]
+  with_tool(() => {
+    expect run_on_cells("fractions", lines)
+      == CommandResult { stdout: "0 0 2,2 shadow 0\n1 0 6,2 partial 3/16\n2 0 10,2 partial 3/4\n" }
+  })
+}
+
+test "a cell's mean takes a turned light, slanted edges and a repeated blocker" with scenarios {
+  lines = [
+    "light 6 0,-2 2,0 0,2 -2,0",
+    "blocker 3 -2,-2 3,-1 0,2",
+    "blocker 2 0,-1 3,3",
+    "blocker 3 0,2 3,-1 -2,-2",
+    "floor 2x2 -4,-4 4,4",
+  ]
+  expected = """
+    0 0 -2,2 partial 8929/12288
+    1 0 2,2 partial 973/36864
+    0 1 -2,-2 partial 323/768
+    1 1 2,-2 partial 2213/7168
+    """
+  with_tool(() => {
+    expect run_on_cells("fractions", lines) == CommandResult { stdout: "{expected}\n" }
+  })
+}
+
+test "map shows no leak in cells that blockers only darken together" with scenarios {
+  lines = [
+    "light 12 -2,-2 2,2",
+    "blocker 6 -6,-9 1,-9 1,9",
+    "blocker 6 -6,-9 1,9 -6,9",
+    "blocker 4 0,-9 7,9",
+    "floor 10x1 -20,-2 20,2",
+  ]
+  with_tool(() => {
+    expect run_on_cells("map", lines) == CommandResult { stdout: ".++####+..\n" }
+  })
+}
+
+test "image shows the thinnest crack in a huge cell" with scenarios {
+  zeros = "0".repeat(20)
+  text = """
+    light 2 -1,-1 1,1
+    blocker 1 -3{zeros},-3{zeros} 0,3{zeros}
+    blocker 1 1,-3{zeros} 1{zeros},3{zeros}
+    floor 4x1 -3{zeros},-1{zeros} 5{zeros},1{zeros}
+    """
+  with_tool(() => {
+    expect run_on_cells("image", text.lines())
+      == CommandResult { stdout: "P2\n4 1\n65535\n0\n1\n32768\n65535\n" }
+  })
+}
+
+test "check accepts a render that averages its pixels only with --whole-cell" with scenarios {
+  with_tool(() => {
+    write_file("render", "P2\n3 2\n255\n240 135 31 247 191 135\n")
+    expect run_command("check corner render --whole-cell") == listing([])
+    expect run_command("check corner render") == listing([
+      "0 0 -4,4 lit 1 false-shadow 240/255",
+      "1 0 0,4 partial 1/2 too-bright 135/255",
+      "2 0 4,4 shadow 0 leak 31/255",
+      "0 1 -4,0 lit 1 false-shadow 247/255",
+      "2 1 4,0 partial 1/2 too-bright 135/255",
+    ])
+  })
+}
+
+test "a cell's region decides its tolerance, and what its fault is called" with scenarios {
+  with_tool(() => {
+    write_file("wall", "light 10 -2,-2 2,2\nblocker 5 0,-50 50,50\nfloor 6x1 -9,-2 9,2\n")
+    write_file("render", "P2\n6 1\n255\n254 255 225 60 0 1\n")
+    expect run_command("check wall render --whole-cell --partial-tolerance 0.05") == listing([
+      "0 0 -15/2,0 lit 1 false-shadow 254/255",
+      "3 0 3/2,0 partial 1/6 too-bright 60/255",
+      "5 0 15/2,0 shadow 0 leak 1/255",
+    ])
+  })
+}
+
 test "check refuses a bad render or tolerance" with scenarios {
   with_tool(() => {
     write_file("turned", "P2 2 3 1  1 1 1 1 1 1")

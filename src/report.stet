@@ -2,6 +2,7 @@
 import ./fraction { Fraction }
 import ./judge { Pixel, Tolerances }
 import ./levels
+import ./mean
 import ./pgm { Picture }
 import ./scene { Scene }
 import ./shadow
@@ -48,7 +49,11 @@ pub fn disagreement_line(
   require 0 <= index < scene.grid.size()
   claim if fits(render, scene) {
     own_pixel = pixel_at(render, index % scene.grid.columns, index / scene.grid.columns)
-    exact = shadow.visible_fraction(scene.light, scene.blockers, scene.grid.sample(index))
+    exact = match scene.extent {
+      :center => shadow.visible_fraction(scene.light, scene.blockers, scene.grid.sample(index))
+      :whole_cell => mean.mean_fraction(scene.light, scene.blockers, scene.grid.cell(index))
+    }
+
     result.is_empty() == (judge.fault_in(own_pixel, exact, tolerances) is none)
   }
 

@@ -1,15 +1,22 @@
 // Reads a scene file, whose format is in README.md.
 import ./fraction { Fraction }
 import ./grid { Count, Grid }
+import ./mean
 import ./plane { Point }
 import ./polygon { Polygon }
 import ./shadow { Blocker, Light }
 import ./whole { Whole }
 
-pub data Scene { light: Light, blockers: List<Blocker>, grid: Grid }
+// How much of its cell a sample stands for. The command line chooses that, and not the file.
+pub type Extent = center | whole_cell
+
+pub data Scene { light: Light, blockers: List<Blocker>, grid: Grid, extent: Extent = :center }
 
 pub fn Scene.visible_fraction(self, index: Int) -> Fraction {
-  shadow.visible_fraction(@light, @blockers, @grid.sample(index))
+  match @extent {
+    :center => shadow.visible_fraction(@light, @blockers, @grid.sample(index))
+    :whole_cell => mean.mean_fraction(@light, @blockers, @grid.cell(index))
+  }
 }
 
 pub data Error { message: Text }
