@@ -5,6 +5,7 @@ import ./fan { Fan, Patch }
 import ./fraction { Fraction }
 import ./plane { Line }
 import ./polygon { Polygon }
+import ./shadow
 import ./whole { Whole }
 
 // A list of sheets has the cell and then the light, which a ray has to hit, and then the blockers.
@@ -19,7 +20,14 @@ pub data Rank { sheet: Int, edge: Int }
 Rank is Ordered
 
 // One edge of a sheet. Each patch runs along it.
-pub data Side { rank: Rank, height: Whole, edge: Edge, along_s: Patch, along_t: Patch }
+pub data Side {
+  rank: Rank,
+  height: Whole,
+  edge: Edge,
+  along_s: Patch,
+  along_t: Patch,
+  misses: List<Bool>,  // for each sheet, whether all the rays that graze this edge clearly miss it
+}
 
 pub fn sides_of(sheets: [Sheet]) -> List<Side> {
   var sides = List<Side>()
@@ -31,11 +39,21 @@ pub fn sides_of(sheets: [Sheet]) -> List<Side> {
         edge,
         along_s: Patch(sheet.height, edge.from, edge.to, edge.from),
         along_t: Patch(sheet.height, edge.from, edge.from, edge.to),
+        misses: sheets.map(other => clearly_misses(edge, sheet.height, other, sheets[cell_sheet])),
       })
     }
   }
 
   sides
+}
+
+// Whether every ray from the cell through the edge passes outside one of the sheet's edges, without
+// even touching it. This only saves time, since most pairs of edges have no face.
+fn clearly_misses(edge: Edge, height: Whole, sheet: Sheet, cell: Sheet) -> Bool {
+  height.sign() > 0 and sheet.edges.any(limit => cell.edges.all(border => {
+    view = shadow.project(limit.line, sheet.height, height, border.from)
+    view.side(edge.from) < 0 and view.side(edge.to) < 0
+  }))
 }
 
 // The fan has all the rays that graze both sides.
@@ -51,7 +69,7 @@ pub fn Face.area(self, sheets: [Sheet], square: Polygon) -> Fraction? {
 
   var pieces: List<Polygon> = [grazing]
   for number, sheet in sheets {
-    if @hits(number) { continue }
+    if @hits(number) or @one.misses[number] or @other.misses[number] { continue }
     edges = @project(sheet, number)
     if not grazing.is_clear_of(edges) { pieces = polygon.subtract_from_each(pieces, edges) }
     if pieces.is_empty() { return none }

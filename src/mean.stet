@@ -49,6 +49,7 @@ fn open_volume(sheets: [Sheet]) -> Fraction {
     // The total's denominator gets long, so it's quicker to add to it seldom.
     var subtotal = fraction.of_int(0)
     for low in sides[..index] {
+      if low.misses[high.rank.sheet] or high.misses[low.rank.sheet] { continue }
       area = if low.height == high.height {
         area_through_crossing(low, high, sheets, square)
       } else {
