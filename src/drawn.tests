@@ -1,6 +1,8 @@
 // Random shapes, and whole scene files, for tests to compare with the model.
+import arrays
 import big { Integer }
 import random
+import ./mean_model
 import ./model { Ratio, Sheet, ratio }
 
 pub const light_height = 6
@@ -42,7 +44,7 @@ pub data SceneFile { text: Text, columns: Int, rows: Int, samples: List<Sample> 
 
 // The text's coordinates are stretched by a factor of any size, and its heights by another. That
 // changes no fraction, so the model works on the numbers as they were drawn.
-pub fn draw_scene_file(edit rng: random.Rng) -> SceneFile {
+pub fn draw_scene_file(edit rng: random.Rng, is_whole_cell: Bool = false) -> SceneFile {
   size = if rng.below(2) == 0 { between(edit rng, 2, 9) } else { 1 << between(edit rng, 3, 50) }
   (stretch, rise) = (draw_factor(edit rng), draw_factor(edit rng))
   light = Sheet { ..draw_light(edit rng, size), height: between(edit rng, 4, 8) }
@@ -68,9 +70,20 @@ pub fn draw_scene_file(edit rng: random.Rng) -> SceneFile {
   var samples = List<Sample>()
   for row in 0..rows {
     for column in 0..columns {
-      x = cell_center(min(one.0, other.0), max(one.0, other.0), column, columns)
-      y = cell_center(max(one.1, other.1), min(one.1, other.1), row, rows)
-      visible = model.visible_fraction(light, blockers, x, y)
+      // The cell's top left corner, its center and its bottom right corner.
+      [start, (x, y), end] = arrays.map(
+        [0, 1, 2],
+        halves => (
+          across_cell(min(one.0, other.0), max(one.0, other.0), column, columns, halves),
+          across_cell(max(one.1, other.1), min(one.1, other.1), row, rows, halves),
+        ),
+      )
+      visible = if is_whole_cell {
+        mean_model.mean_fraction(light, blockers, start, end)
+      } else {
+        model.visible_fraction(light, blockers, x, y)
+      }
+
       line = "{column} {row} {x.times(stretch)},{y.times(stretch)} {visible.region()} {visible}"
       samples.push(Sample { line, visible })
     }
@@ -92,8 +105,8 @@ fn draw_diagonal(edit rng: random.Rng, size: Int) -> ((Int, Int), (Int, Int)) {
   }
 }
 
-fn cell_center(from: Int, to: Int, cell: Int, cells: Int) -> Ratio {
-  ratio(2 * cells * from + (2 * cell + 1) * (to - from), 2 * cells)
+fn across_cell(from: Int, to: Int, cell: Int, cells: Int, halves: Int) -> Ratio {
+  ratio(2 * cells * from + (2 * cell + halves) * (to - from), 2 * cells)
 }
 
 fn sheet_line(keyword: Str, sheet: Sheet, stretch: Integer, rise: Integer) -> Text {

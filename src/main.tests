@@ -38,10 +38,14 @@ test "map draws the regions, and image the fractions" with scenarios {
   })
 }
 
-test "fractions, map and image match the model on generated scene files" (seed: u64)
-    with scenarios {
+fn option_for(is_whole_cell: Bool) -> Str {
+  if is_whole_cell { " --whole-cell" } else { "" }
+}
+
+fn expect_modeled_output(seed: u64, is_whole_cell: Bool) {
   var rng = random.new(seed)
-  file = drawn.draw_scene_file(edit rng)
+  file = drawn.draw_scene_file(edit rng, is_whole_cell)
+  option = option_for(is_whole_cell)
   var fractions = "", map = "", image = "P2\n{file.columns} {file.rows}\n65535\n"
   for row in file.samples.chunks(file.columns) {
     for sample in row {
@@ -61,10 +65,19 @@ test "fractions, map and image match the model on generated scene files" (seed: 
 
   with_tool(() => {
     write_file("drawn", file.text)
-    expect run_command("fractions drawn") == CommandResult { stdout: fractions }
-    expect run_command("map drawn") == CommandResult { stdout: map }
-    expect run_command("image drawn") == CommandResult { stdout: image }
+    expect run_command("fractions drawn{option}") == CommandResult { stdout: fractions }
+    expect run_command("map drawn{option}") == CommandResult { stdout: map }
+    expect run_command("image drawn{option}") == CommandResult { stdout: image }
   })
+}
+
+test "fractions, map and image match the model on generated scene files" (seed: u64)
+    with scenarios {
+  expect_modeled_output(seed, is_whole_cell: false)
+}
+
+test "fractions, map and image match the model of whole cells" (seed: u64) with scenarios {
+  expect_modeled_output(seed, is_whole_cell: true)
 }
 
 fn listing(lines: [Text], samples: Int = 6) -> CommandResult {
@@ -115,14 +128,13 @@ fn render_of(file: drawn.SceneFile, white: Int, levels: [Int], is_raw: Bool) -> 
   bytes
 }
 
-test "check lists and counts just the pixels that the model finds wrong" (seed: u64)
-    with scenarios {
+fn expect_modeled_faults(seed: u64, is_whole_cell: Bool) {
   var rng = random.new(seed)
-  file = drawn.draw_scene_file(edit rng)
+  file = drawn.draw_scene_file(edit rng, is_whole_cell)
   white = [1, 12, 255, 256, 65535][rng.below(5)]
 
   // The tolerances are in half levels, so that errors often fall just inside or outside them.
-  var command = "check drawn render", full = 0
+  var command = "check drawn render{option_for(is_whole_cell)}", full = 0
   if rng.below(2) == 0 {
     full = rng.below(min(2 * white, 6) + 1)
     command.add(" --tolerance {full}/{2 * white}")
@@ -150,6 +162,16 @@ test "check lists and counts just the pixels that the model finds wrong" (seed: 
     write_file("render", render)
     expect run_command(command) == listing(wrong, file.samples.size)
   })
+}
+
+test "check lists and counts just the pixels that the model finds wrong" (seed: u64)
+    with scenarios {
+  expect_modeled_faults(seed, is_whole_cell: false)
+}
+
+test "check lists and counts just the pixels that the model of whole cells finds wrong" (seed: u64)
+    with scenarios {
+  expect_modeled_faults(seed, is_whole_cell: true)
 }
 
 // Runs a command with --whole-cell on a scene that has these lines.
