@@ -3,8 +3,10 @@
 import ./fraction { Fraction }
 import ./plane { Line, Point }
 import ./polygon { Polygon }
-import ./shadow { Blocker, Light }
+import ./shadow { Blocker, Light, hides, ray_side }
 import ./whole { Whole }
+
+part proofs/beam
 
 // `from` and `to` are the ends of the whole straight side that the edge is part of.
 pub data Edge { line: Line, from: Point, to: Point }
@@ -37,11 +39,59 @@ fn edge_of(outline: Polygon, index: Int) -> Edge {
   Edge { line: outline.corners[index].onward, from, to }
 }
 
+spec fn is_in_beam(light: Light, cell: Polygon, sample: Point, target: Point) -> Bool {
+  cell.surrounds(sample) and light.outline.surrounds(target)
+}
+
+spec fn hits(sheet: Sheet, light: Light, sample: Point, target: Point) -> Bool {
+  every edge in sheet.edges {
+    ray_side(edge.line, sheet.height.value(), light.height.value(), sample, target) >= 0
+  }
+}
+
+// Whether the ray meets the line of one of the blocker's edges. Such rays are no share of a beam.
+spec fn grazes(blocker: Blocker, light: Light, sample: Point, target: Point) -> Bool {
+  any corner in blocker.outline.corners {
+    ray_side(corner.onward, blocker.height.value(), light.height.value(), sample, target) == 0
+  }
+}
+
+// Whether the ray hits one of the sheets just if one of the blockers stops it, unless it grazes
+// one.
+spec fn stop_alike(
+  sheets: [Sheet],
+  blockers: [Blocker],
+  light: Light,
+  sample: Point,
+  target: Point,
+) -> Bool {
+  (any blocker in blockers { grazes(blocker, light, sample, target) })
+    or (any sheet in sheets { hits(sheet, light, sample, target) })
+      == (any blocker in blockers { hides(blocker, light, sample, target) })
+}
+
 // Returns the blockers that may stop some of the beam, each with just the edges that cut the beam.
 // So one that has no edges stops it all.
 pub fn obstacles(light: Light, blockers: [Blocker], cell: Polygon) -> List<Sheet> {
+  // What's left out makes no difference to any ray.
+  claim every sample: Point {
+    every target: Point {
+      if is_in_beam(light, cell, sample, target) {
+        stop_alike(result, blockers, light, sample, target)
+      }
+    }
+  }
+
   var sheets = List<Sheet>()
-  for blocker in blockers {
+  for done, blocker in blockers {
+    invariant every sample: Point {
+      every target: Point {
+        if is_in_beam(light, cell, sample, target) {
+          stop_alike(sheets, blockers[..done], light, sample, target)
+        }
+      }
+    }
+
     if blocker.height.sign() < 0 or blocker.height.compare(light.height) > 0 { continue }
     if obstacle(blocker, light, cell) is some(sheet) { sheets.push(sheet) }
   }
@@ -50,8 +100,32 @@ pub fn obstacles(light: Light, blockers: [Blocker], cell: Polygon) -> List<Sheet
 }
 
 fn obstacle(blocker: Blocker, light: Light, cell: Polygon) -> Sheet? {
+  proved require shadow.is_in_reach(blocker, light)
+  claim every sample: Point {
+    every target: Point {
+      if is_in_beam(light, cell, sample, target) and not grazes(blocker, light, sample, target) {
+        hides(blocker, light, sample, target)
+          == (result is some(sheet) and hits(sheet, light, sample, target))
+      }
+    }
+  }
+
   var edges = List<Edge>()
   for index, corner in blocker.outline.corners {
+    invariant every sample: Point {
+      every target: Point {
+        if is_in_beam(light, cell, sample, target) {
+          (every edge in edges {
+            ray_side(edge.line, blocker.height.value(), light.height.value(), sample, target) >= 0
+          })
+            == (every done in blocker.outline.corners[..index] {
+              ray_side(done.onward, blocker.height.value(), light.height.value(), sample, target)
+                >= 0
+            })
+        }
+      }
+    }
+
     match passage(corner.onward, blocker.height, light, cell) {
       :outside => return none
       :inside => {}
@@ -67,7 +141,18 @@ type Passage = inside | outside | cut
 
 // The rays from a corner of the cell to a corner of the light are the furthest to either side.
 fn passage(edge: Line, height: Whole, light: Light, cell: Polygon) -> Passage {
+  claim every sample: Point {
+    every target: Point {
+      if is_in_beam(light, cell, sample, target) {
+        side = ray_side(edge, height.value(), light.height.value(), sample, target)
+        (if result == :inside { side >= 0 }) and (if result == :outside { side <= 0 })
+      }
+    }
+  }
+
   views = cell.corners.map(corner => shadow.project(edge, height, light.height, corner.point))
+  proof corners_bound_the_beam(1, edge, height.value(), light, cell)
+  proof corners_bound_the_beam(-1, edge, height.value(), light, cell)
   if not views.any(view => light.outline.enters(view)) { return :outside }
   if views.any(view => light.outline.leaves(view)) { :cut } else { :inside }
 }

@@ -67,18 +67,58 @@ pub fn Grid.sample(self, index: Int) -> Point {
   center
 }
 
+// Whether `top / bottom` is where a cell starts, when a span is divided into this many.
+spec fn is_start(top: Whole, bottom: Whole, from: Whole, to: Whole, cell: Int, cells: Int) -> Bool {
+  opaque
+  cells * (top.value() - from.value() * bottom.value())
+    == cell * (to.value() - from.value()) * bottom.value()
+}
+
+spec fn Grid.is_corner(self, point: Point, column: Int, row: Int) -> Bool {
+  is_start(point.x, point.w, @left, @right, column, @columns)
+    and is_start(point.y, point.w, @top, @bottom, row, @rows)
+}
+
 // Returns the top left corner of the cell in this column and row, which may be one past the last.
 fn Grid.corner(self, column: Int, row: Int) -> Point {
+  claim @is_corner(result, column, row)
+
   w = Whole(@size())
   x = @left.mul(w).add(@right.sub(@left).mul(Whole(column * @rows)))
   y = @top.mul(w).sub(@top.sub(@bottom).mul(Whole(row * @columns)))
   common = w.gcd(x).gcd(y)
-  Point(x.exact_div(common), y.exact_div(common), w.exact_div(common))
+  point = Point(x.exact_div(common), y.exact_div(common), w.exact_div(common))
+  proof corner_is_at_start(point.x, point.w, common, @left, @right, column, @columns, @rows)
+  proof corner_is_at_start(point.y, point.w, common, @top, @bottom, row, @rows, @columns)
+  point
+}
+
+spec fn Grid.reaches(self, shape: Polygon, column: Int, row: Int) -> Bool {
+  any point: Point {
+    @is_corner(point, column, row)
+      and every corner in shape.corners { corner.onward.at(point) >= 0 }
+  }
 }
 
 // Returns a sample's whole cell.
 pub fn Grid.cell(self, index: Int) -> Polygon {
+  spec across = index % @columns
+  spec down = index / @columns
+
   require 0 <= index < @size()
+
+  // It has no corners but the cell's four, and none of those is outside it.
+  claim every corner in result.corners {
+    (@is_corner(corner.point, across, down)
+      or @is_corner(corner.point, across + 1, down)
+      or @is_corner(corner.point, across, down + 1)
+      or @is_corner(corner.point, across + 1, down + 1))
+  }
+
+  claim @reaches(result, across, down)
+    and @reaches(result, across + 1, down)
+    and @reaches(result, across, down + 1)
+    and @reaches(result, across + 1, down + 1)
 
   (column, row) = (@column(index), @row(index))
   corners = [

@@ -168,11 +168,11 @@ pub proof fn later_blockers_never_brighten(
   }
 }
 
-spec fn in_reach(blockers: [Blocker], light: Light) -> [Blocker] {
+pub spec fn in_reach(blockers: [Blocker], light: Light) -> [Blocker] {
   blockers.filter(blocker => is_in_reach(blocker, light))
 }
 
-spec fn is_in_reach(blocker: Blocker, light: Light) -> Bool {
+pub spec fn is_in_reach(blocker: Blocker, light: Light) -> Bool {
   0 <= blocker.height.value() <= light.height.value()
 }
 
@@ -182,7 +182,7 @@ spec fn sees(light: Light, blockers: [Blocker], sample: Point, target: Point) ->
     and every blocker in blockers { not hides(blocker, light, sample, target) }
 }
 
-spec fn hides(blocker: Blocker, light: Light, sample: Point, target: Point) -> Bool {
+pub spec fn hides(blocker: Blocker, light: Light, sample: Point, target: Point) -> Bool {
   is_in_reach(blocker, light) and every corner in blocker.outline.corners {
     ray_side(corner.onward, blocker.height.value(), light.height.value(), sample, target) >= 0
   }
@@ -246,7 +246,13 @@ fn project_outline(blocker: Blocker, light: Light, sample: Point) -> List<Line> 
 
 // Positive if the ray from the sample to a target on the light passes inside an edge at this
 // height. It gets there `height / light_height` of the way along, which is at (x / w, y / w).
-spec fn ray_side(edge: Line, height: Int, light_height: Int, sample: Point, target: Point) -> Int {
+pub spec fn ray_side(
+  edge: Line,
+  height: Int,
+  light_height: Int,
+  sample: Point,
+  target: Point,
+) -> Int {
   opaque
   sample_weight = (light_height - height) * target.w.value()
   target_weight = height * sample.w.value()

@@ -22,6 +22,33 @@ spec fn depth(line: Line, near: Point, far: Point) -> Int {
   line.at(near) * far.w.value() - line.at(far) * near.w.value()
 }
 
+// A line that only a proof works out, so that its numbers needn't be Wholes.
+pub spec data Boundary { a: Int, b: Int, c: Int }
+
+pub spec fn Boundary.at(self, point: Point) -> Int {
+  opaque
+  @a * point.x.value() + @b * point.y.value() + @c * point.w.value()
+}
+
+pub proof fn turns_add_up_within(
+  boundary: Boundary,
+  first: Point,
+  second: Point,
+  third: Point,
+  point: Point,
+) {
+  spec (outside, w) = (boundary.at(point), point.w.value())
+
+  require outside < 0, boundary.at(first) >= 0, boundary.at(second) >= 0, boundary.at(third) >= 0
+  require turn(first, second, point) > 0, turn(second, third, point) > 0
+
+  claim turn(first, third, point) > 0
+
+  prove turn(first, third, point) * (boundary.at(second) * w - outside * second.w.value())
+    == turn(first, second, point) * (boundary.at(third) * w - outside * third.w.value())
+      + turn(second, third, point) * (boundary.at(first) * w - outside * first.w.value())
+}
+
 // Whether scale * middle == from_weight * from + to_weight * to.
 spec fn is_blend(
   middle: Point,

@@ -108,6 +108,37 @@ proof fn turns_from_first(polygon: Polygon, line: Line, point: Point, index: Int
   }
 }
 
+// A point that a polygon surrounds is within any boundary that all of its corners are within.
+pub proof fn inside_follows_corners(polygon: Polygon, boundary: plane.Boundary, point: Point) {
+  require polygon.surrounds(point),
+    every corner in polygon.corners { boundary.at(corner.point) >= 0 }
+  claim boundary.at(point) >= 0
+
+  if boundary.at(point) < 0 {
+    turns_within(polygon, boundary, point, polygon.corners.size - 1)
+  }
+}
+
+proof fn turns_within(polygon: Polygon, boundary: plane.Boundary, point: Point, index: Int) {
+  spec first = polygon.corners[0].point
+
+  require polygon.surrounds(point), boundary.at(point) < 0, 0 <= index < polygon.corners.size
+  require every corner in polygon.corners { boundary.at(corner.point) >= 0 }
+
+  claim turn(first, polygon.end_of(index), point) > 0
+
+  if index > 0 {
+    turns_within(polygon, boundary, point, index - 1)
+    plane.turns_add_up_within(
+      boundary,
+      first,
+      polygon.corners[index].point,
+      polygon.end_of(index),
+      point,
+    )
+  }
+}
+
 // A part that's within the polygon and the line, and loses no point of theirs, has just their
 // points.
 proof fn clip_is_exact(polygon: Polygon, part: Polygon, line: Line) {

@@ -25,6 +25,49 @@ proof fn rays_start_at_the_sample(edge: Line, light_height: Int, sample: Point) 
   }
 }
 
+// Which side of an edge a ray passes, times a sign, as a function of where the ray starts.
+pub spec fn seen_from(
+  target: Point,
+  edge: Line,
+  height: Int,
+  light_height: Int,
+  sign: Int,
+) -> plane.Boundary {
+  opaque
+
+  claim every sample: Point {
+    result.at(sample) == sign * ray_side(edge, height, light_height, sample, target)
+  }
+
+  (a, b, w) = (sign * edge.a.value(), sign * edge.b.value(), target.w.value())
+  plane.Boundary {
+    a: a * (light_height - height) * w,
+    b: b * (light_height - height) * w,
+    c: height * (a * target.x.value() + b * target.y.value())
+      + sign * edge.c.value() * light_height * w,
+  }
+}
+
+// The same, as a function of where the ray ends.
+pub spec fn seen_by(
+  sample: Point,
+  edge: Line,
+  height: Int,
+  light_height: Int,
+  sign: Int,
+) -> plane.Boundary {
+  opaque
+
+  claim every target: Point {
+    result.at(target) == sign * ray_side(edge, height, light_height, sample, target)
+  } by {
+    prove ray_side(edge, height, light_height, sample, target)
+      == ray_side(edge, light_height - height, light_height, target, sample)
+  }
+
+  seen_from(sample, edge, light_height - height, light_height, sign)
+}
+
 // Two runs that have met the same blockers within reach have the same pieces.
 proof fn runs_agree(
   light: Light,
