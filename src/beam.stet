@@ -99,6 +99,16 @@ pub fn obstacles(light: Light, blockers: [Blocker], cell: Polygon) -> List<Sheet
   sheets
 }
 
+pub proof fn only_reach_matters(light: Light, one: [Blocker], other: [Blocker], cell: Polygon) {
+  require shadow.in_reach(one, light) == shadow.in_reach(other, light)
+  claim if obstacles(light, one, cell) returns first
+      and obstacles(light, other, cell) returns second {
+    first == second
+  } by {
+    runs_agree(light, one, one.size, other, other.size, cell)
+  }
+}
+
 fn obstacle(blocker: Blocker, light: Light, cell: Polygon) -> Sheet? {
   proved require shadow.is_in_reach(blocker, light)
   claim every sample: Point {

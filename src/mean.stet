@@ -20,7 +20,28 @@ import ./whole { Whole }
 
 // The mean of the visible fraction over a cell, which is a rectangle of the floor.
 pub fn mean_fraction(light: Light, blockers: [Blocker], cell: Polygon) -> Fraction {
-  obstacles = beam.obstacles(light, blockers, cell)
+  claim 0 <= result.top() <= result.bottom()
+
+  share_past(beam.obstacles(light, blockers, cell), light, cell)
+}
+
+// Blockers above the light or below the floor leave the mean as it is, wherever they're listed.
+pub proof fn blockers_out_of_reach_do_nothing(
+  light: Light,
+  one: [Blocker],
+  other: [Blocker],
+  cell: Polygon,
+) {
+  require shadow.in_reach(one, light) == shadow.in_reach(other, light)
+  claim if mean_fraction(light, one, cell) returns first
+      and mean_fraction(light, other, cell) returns second {
+    first == second
+  } by {
+    beam.only_reach_matters(light, one, other, cell)
+  }
+}
+
+fn share_past(take obstacles: List<Sheet>, light: Light, cell: Polygon) -> Fraction {
   if obstacles.is_empty() { return fraction.of_int(1) }
   if obstacles.any(sheet => sheet.edges.is_empty()) { return fraction.of_int(0) }
 
