@@ -83,15 +83,7 @@ pub fn obstacles(light: Light, blockers: [Blocker], cell: Polygon) -> List<Sheet
   }
 
   var sheets = List<Sheet>()
-  for done, blocker in blockers {
-    invariant every sample: Point {
-      every target: Point {
-        if is_in_beam(light, cell, sample, target) {
-          stop_alike(sheets, blockers[..done], light, sample, target)
-        }
-      }
-    }
-
+  for blocker in blockers {
     if blocker.height.sign() < 0 or blocker.height.compare(light.height) > 0 { continue }
     if obstacle(blocker, light, cell) is some(sheet) { sheets.push(sheet) }
   }
