@@ -60,9 +60,40 @@ A pixel agrees if it's the exact fraction rounded up or down to a gray level, or
     2 0 4,4 shadow 0 leak 3/255
     the render disagrees at 1 of 6 samples
 
+A plain (P2) render that's cut off inside its last number can't be told from a whole one, so that pixel is judged by the digits that are left.
+
 The exit code is 0 for success, 1 if the render disagrees, 2 for bad input and 3 if output was lost. If the reader of a pipe goes away, as `head` does, it's 141.
 
 On four cores, 512x512 samples took under a second with 20 scattered blockers, and 26 seconds with 1,000. A sample's time grows faster than the number of blockers that hide a part of its light: one sample took 5 seconds under 4,000 small triangles, and 19 under a lattice of 800 slats. It also grows with the square of a blocker's corners: 32x32 samples took half a second under a disc with 256, and 6 seconds with 1,024.
+
+## Whole cells
+All four commands take `--whole-cell`. A sample then stands for its whole cell, and its fraction is the exact mean over the cell's area. That's the share of all rays, from any point of the cell to any point of the light, that no blocker stops.
+
+Use it for a render that averages evenly over each pixel, and not beyond it, as a box filter one pixel wide does. Leave it out for one that starts all its rays at the pixel's center. Neither answer fits a wider or a weighted filter, such as a tent or a Gaussian.
+
+    $ tmp/softshadow fractions examples/corner.scene --whole-cell
+    0 0 -4,4 partial 241/256
+    1 0 0,4 partial 17/32
+    2 0 4,4 partial 31/256
+    0 1 -4,0 partial 31/32
+    1 1 0,0 partial 3/4
+    2 1 4,0 partial 17/32
+
+    $ tmp/softshadow check examples/corner.scene examples/averaged.pgm --whole-cell
+    the render disagrees at 0 of 6 samples
+
+Without the option, five of that render's pixels are faulted. With it, the position that's printed is still the cell's center, but the mean decides the region, the tolerance and a fault's name. A cell is in full shadow only if its mean is exactly 0, and in full light only if it's exactly 1, so the thinnest crack makes it partial. Where blockers overlap, a mean can run to hundreds of digits.
+
+A cell's time grows faster than the number of edges that its rays can meet, and with the length of the numbers. These were measured on four cores.
+
+| Floor | Blockers | Seconds |
+|-|-|-:|
+| 128x128 | 20 scattered pentagons, under a light a fifth to a third as wide as the floor | 4 to 5 |
+| 128x128 | The same, with coordinates of up to 100,000 | 10 |
+| 128x128 | 20 crowded pentagons, under a light two thirds as wide as the floor | 26 |
+| 128x128 | 20 crowded pentagons, under a turned light twice as wide as the floor | 58 |
+| 32x32 | 1,000 small scattered pentagons | 3 |
+| 32x32 | A disc with 256 corners | 4 |
 
 ## What's proved
 These hold for every call that returns. They start from the numbers that were read, and end before any number is turned into text.
@@ -77,7 +108,7 @@ These hold for every call that returns. They start from the numbers that were re
 - Adding a blocker anywhere in the list never reveals a point.
 - A sample that sees even one point isn't in full shadow, and one that misses even one isn't in full light.
 
-**The fraction**
+**The fraction at a center**
 - It's the pieces' total area over the light's, where each area is the shoelace formula's. A cut neither loses area nor adds any.
 - It's from 0 to 1. It's 0 exactly when no piece is left, and 1 exactly when the light is uncut.
 - Blockers above the light or below the floor leave it unchanged, wherever they're listed.
@@ -85,13 +116,18 @@ These hold for every call that returns. They start from the numbers that were re
 - It's 0 if a blocker on the floor covers or touches the sample.
 - Adding, multiplying, dividing and comparing numbers is exact at any size.
 
-**Pictures**
+**Whole cells.** How the mean is measured is only tested (see below).
+- A cell is exactly its own rectangle of the floor.
+- Blockers above the light or below the floor leave the mean unchanged, wherever they're listed.
+- Before a cell is measured, the blockers and edges that can't matter to it are set aside. That changes for no ray whether it's stopped. This leaves out the rays that end on the cell's or the light's border, or meet the line of a blocker's edge.
+
+**Pictures,** with or without `--whole-cell`
 - A fraction counts as full shadow, and is drawn black, only if it's exactly 0. It counts as full light, and is drawn white, only if it's exactly 1. Any other takes the nearest gray level that's neither.
 - A pixel is judged to agree exactly when the rule above says so. Without `--tolerance`, any light in full shadow is judged a leak, and any darkening of full light a false shadow. Nothing else is ever given those names.
 - `check` only takes a render of the floor's size, and judges each sample against the pixel in its own column and row. It prints something for each sample that disagrees, in order, and nothing for any other. It counts just those, and once it has printed them, its exit code is 0 exactly when there are none. Once its options have been read, a command that fails never exits with 0.
 
 ## What's checked at run time
-That canceling a fraction leaves no remainder, and that the two lines that make a new corner aren't parallel, are checked on every call. The tool would stop with exit code 101 if either were false.
+That canceling a fraction leaves no remainder, and that the two lines that make a new corner aren't parallel, are checked on every call. So is that a cell's mean is from 0 to 1. The tool would stop with exit code 101 if any of those were false.
 
 ## What's only tested
 Generated scenes are compared with an independent model, which measures strips of the light and not pieces. Some are run as files through all four commands, with numbers of up to about 200 bits, and with generated renders. Large scenes are compared with a closed form.
@@ -101,3 +137,9 @@ Generated scenes are compared with an independent model, which measures strips o
 - That each command is given the right files, and that `fractions`, `map` and `image` print each sample's own answer.
 - The wording of all that's printed, including the column, row and fault in each of `check`'s entries, and that fractions are in their lowest terms.
 - That the tool finishes, and doesn't panic.
+
+A cell's mean is worked out as a volume, from the rays that graze two edges (src/mean.stet explains how). That formula isn't proved. Generated cells are compared with a second model, which averages the first over the cell exactly, and some are run as files through all four commands. Many have edges that coincide or line up. A floor under 300 blockers is compared with a closed form. So these are only tested:
+- That a cell's fraction is exactly its mean, and that the small cells within a large one average to its fraction.
+- That a cell is in full shadow only when no share of its rays gets through, and in full light only when no share is stopped.
+- That overlapping blockers never count twice in a cell, that blockers that meet leave no leak, and that adding a blocker never brightens a cell.
+- That `--whole-cell` is what chooses between the center and the mean.
