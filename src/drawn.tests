@@ -1,5 +1,4 @@
 // Random shapes, and whole scene files, for tests to compare with the model.
-import arrays
 import big { Integer }
 import random
 import ./mean_model
@@ -70,15 +69,10 @@ pub fn draw_scene_file(edit rng: random.Rng, is_whole_cell: Bool = false) -> Sce
   var samples = List<Sample>()
   for row in 0..rows {
     for column in 0..columns {
-      // The cell's top left corner, its center and its bottom right corner.
-      [start, (x, y), end] = arrays.map(
-        [0, 1, 2],
-        halves => (
-          across_cell(min(one.0, other.0), max(one.0, other.0), column, columns, halves),
-          across_cell(max(one.1, other.1), min(one.1, other.1), row, rows, halves),
-        ),
-      )
+      (x, y) = floor_spot(one, other, (2 * column + 1, 2 * row + 1), columns, rows)
       visible = if is_whole_cell {
+        start = floor_spot(one, other, (2 * column, 2 * row), columns, rows)
+        end = floor_spot(one, other, (2 * column + 2, 2 * row + 2), columns, rows)
         mean_model.mean_fraction(light, blockers, start, end)
       } else {
         model.visible_fraction(light, blockers, x, y)
@@ -105,8 +99,22 @@ fn draw_diagonal(edit rng: random.Rng, size: Int) -> ((Int, Int), (Int, Int)) {
   }
 }
 
-fn across_cell(from: Int, to: Int, cell: Int, cells: Int, halves: Int) -> Ratio {
-  ratio(2 * cells * from + (2 * cell + halves) * (to - from), 2 * cells)
+// The spot that's this many half cells across and down from the top left of a floor.
+fn floor_spot(
+  one: (Int, Int),
+  other: (Int, Int),
+  halves: (Int, Int),
+  columns: Int,
+  rows: Int,
+) -> mean_model.Spot {
+  (
+    part_way(min(one.0, other.0), max(one.0, other.0), halves.0, 2 * columns),
+    part_way(max(one.1, other.1), min(one.1, other.1), halves.1, 2 * rows),
+  )
+}
+
+fn part_way(from: Int, to: Int, part: Int, all: Int) -> Ratio {
+  ratio(all * from + part * (to - from), all)
 }
 
 fn sheet_line(keyword: Str, sheet: Sheet, stretch: Integer, rise: Integer) -> Text {
