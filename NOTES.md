@@ -1,7 +1,7 @@
 # Notes
 
 ## Open questions about the spec
-None.
+- With `--decimals`, what should a partial fraction print if its nearest decimal is zero or one? The ticket asks for the nearest, and also for `partial` never to stand beside a zero or a one. I kept the word exact (rules 3 and 9) and the two together (rule 12), so at three places 1/10000 is `partial 0.001`, and 9999/10000 is `partial 0.999`. That's still less than one unit off (rule 11), and is how `image` treats black and white.
 
 ## Rules that must always hold
 1. The fraction that I'm given is exactly the share of the light that the sample sees, however large the coordinates are.
@@ -14,6 +14,9 @@ None.
 8. With `--whole-cell`, a cell's fraction is exactly the mean over the whole cell. So if I divide the same floor more finely, the small cells within a large one average to exactly its fraction.
 9. A cell is in full shadow only when no share of its rays gets through, and in full light only when no share is stopped.
 10. Overlapping blockers never count twice in a cell, adding a blocker never brightens a cell, and blockers above the light have no effect on one.
+11. With `--decimals`, a printed decimal is less than one unit of its last place from the true fraction, however long the ratio is.
+12. The word and the number go together: `shadow` beside a zero, `lit` beside a one, and `partial` beside anything else.
+13. `--decimals` changes only how the visible fraction is written. `check` lists the same samples, with the same faults, count and exit code.
 
 ## Other rules
 - The light is parallel to the floor. It may be turned about the vertical, but not tilted.
