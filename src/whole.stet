@@ -82,6 +82,12 @@ pub fn Whole.mul(self, other: Whole) -> Whole {
   from_big(@to_big().mul(other.to_big()))
 }
 
+pub fn Whole.pow(self, exponent: Size) -> Whole {
+  claim result.value() == big.power(@value(), exponent)
+
+  from_big(@to_big().pow(exponent))
+}
+
 pub fn Whole.neg(self) -> Whole {
   claim result.value() == -@value()
 
