@@ -3,6 +3,7 @@ import cli
 import io
 import parallel
 import system
+import ./decimals { Places }
 import ./fraction { Fraction }
 import ./judge { Tolerances }
 import ./pgm { Picture }
@@ -18,19 +19,28 @@ data Options {
 Options is cli.Cli { command as "COMMAND" }
 
 type Command =
-  | fractions(scene: cli.File)  // list each sample's region and exact visible fraction
-  | map(scene: cli.File)        // draw the regions: # is full shadow, + partial and . full light
-  | image(scene: cli.File)      // print the visible fractions as a PGM picture
+  | fractions(scene: cli.File, Fractions)  // list each sample's region and exact visible fraction
+  | map(scene: cli.File)  // draw the regions: # is full shadow, + partial and . full light
+  | image(scene: cli.File)  // print the visible fractions as a PGM picture
   // list the samples where a PGM render disagrees
   | check(scene: cli.File, render: cli.File, Check)
+
+data Fractions {
+  decimals: Places?,  // print each visible fraction as a decimal with N places
+}
+
+Fractions is cli.Cli { decimals as "--decimals N" }
 
 data Check {
   tolerance: Tolerance?,          // the error to allow at any sample, such as 0.02 or 1/50
   partial_tolerance: Tolerance?,  // the error to allow in partial shadow, if it's different
+  decimals: Places?,              // print each visible fraction as a decimal with N places
 }
 
 Check is cli.Cli {
-  tolerance as "--tolerance T", partial_tolerance as "--partial-tolerance T"
+  tolerance as "--tolerance T",
+  partial_tolerance as "--partial-tolerance T",
+  decimals as "--decimals N"
 }
 
 type Tolerance { share: Fraction }
@@ -127,25 +137,29 @@ fn print_samples(count: Int, text_for: pure fn(Int) -> Text) -> Int {
   printed
 }
 
-fn check(given: Scene, render: Picture, tolerances: Tolerances) -> u8 {
+fn check(given: Scene, render: Picture, tolerances: Tolerances, places: Places?) -> u8 {
   spec samples = range_list(0, given.grid.size())
   proved require report.fits(render, given)
   claim if succeeds {
-    io.printed()
-      == samples.flat_map(index => report.disagreement_line(given, render, tolerances, index).bytes)
+    io.printed() == samples.flat_map(
+      index => report.disagreement_line(given, render, tolerances, places, index).bytes
+    )
   }
 
   claim before report_count(listed, total) {
     total == samples.size
       and listed == samples.count(
-        index => not report.disagreement_line(given, render, tolerances, index).is_empty()
+        index => not report.disagreement_line(given, render, tolerances, places, index).is_empty()
       )
   }
 
   claim if succeeds { report_count returned result }
 
   count = given.grid.size()
-  wrong = print_samples(count, index => report.disagreement_line(given, render, tolerances, index))
+  wrong = print_samples(
+    count,
+    index => report.disagreement_line(given, render, tolerances, places, index),
+  )
   report_count(wrong, count)
 }
 
@@ -156,17 +170,20 @@ fn report_count(wrong: Int, count: Int) -> u8 {
 }
 
 fn run(command: Command, extent: Extent) -> u8 {
-  // The render is checked with the user's tolerances, and the verdict is the exit code.
+  // The render is checked with the user's options, and the verdict is the exit code.
   claim if succeeds and command is :check(_, _, options) {
-    check(tolerances: options.tolerances()) returned result
+    check(tolerances: options.tolerances(), places: options.decimals) returned result
   }
 
   claim before check(given, _, _) { given.extent == extent }
 
   match command {
-    :fractions(file) => {
+    :fractions(file, options) => {
       given = read_scene(file, extent)
-      _ = print_samples(given.grid.size(), index => report.fraction_line(given, index))
+      _ = print_samples(
+        given.grid.size(),
+        index => report.fraction_line(given, options.decimals, index),
+      )
     }
     :map(file) => {
       given = read_scene(file, extent)
@@ -179,7 +196,7 @@ fn run(command: Command, extent: Extent) -> u8 {
     }
     :check(file, render_file, options) => {
       given = read_scene(file, extent)
-      return check(given, read_render(render_file, given), options.tolerances())
+      return check(given, read_render(render_file, given), options.tolerances(), options.decimals)
     }
   }
 

@@ -1,4 +1,5 @@
 // What each command prints for one sample.
+import ./decimals { Places }
 import ./fraction { Fraction }
 import ./judge { Pixel, Tolerances }
 import ./levels
@@ -7,8 +8,8 @@ import ./pgm { Picture }
 import ./scene { Scene }
 import ./shadow
 
-pub fn fraction_line(scene: Scene, index: Int) -> Text {
-  "{describe(scene, index, scene.visible_fraction(index))}\n"
+pub fn fraction_line(scene: Scene, places: Places?, index: Int) -> Text {
+  "{describe(scene, index, scene.visible_fraction(index), places)}\n"
 }
 
 // A character of the map, followed by a line break if it ends its row.
@@ -44,6 +45,7 @@ pub fn disagreement_line(
   scene: Scene,
   render: Picture,
   tolerances: Tolerances,
+  places: Places?,
   index: Int,
 ) -> Text {
   require 0 <= index < scene.grid.size()
@@ -60,11 +62,13 @@ pub fn disagreement_line(
   visible = scene.visible_fraction(index)
   pixel = Pixel { level: render.levels[index], white: render.white }
   fault = judge.fault_in(pixel, visible, tolerances) else return ""
-  "{describe(scene, index, visible)} {fault.label} {pixel.level}/{pixel.white}\n"
+  "{describe(scene, index, visible, places)} {fault.label} {pixel.level}/{pixel.white}\n"
 }
 
-fn describe(scene: Scene, index: Int, visible: Fraction) -> Text {
+// Without `places`, the fraction is written as a ratio.
+fn describe(scene: Scene, index: Int, visible: Fraction, places: Places?) -> Text {
   grid = scene.grid
   region = shadow.region_of(visible)
-  "{grid.column(index)} {grid.row(index)} {grid.sample(index)} {region.name} {visible}"
+  number = if places is some(count) { decimals.text_for(visible, count) } else { visible.text() }
+  "{grid.column(index)} {grid.row(index)} {grid.sample(index)} {region.name} {number}"
 }
