@@ -37,8 +37,15 @@ pub fn draw_blocker(edit rng: random.Rng, size: Int) -> Sheet {
   }
 }
 
-// `line` is what `fractions` should print for the sample.
-pub data Sample { line: Text, visible: Ratio }
+// `location` is the sample's column, row and position.
+pub data Sample { location: Text, visible: Ratio }
+
+// What `fractions` should print for the sample.
+pub fn Sample.line(self, places: Int? = none) -> Text {
+  number = places.map(count => @visible.decimal(count)) else "{@visible}"
+  "{@location} {@visible.region()} {number}"
+}
+
 pub data SceneFile { text: Text, columns: Int, rows: Int, samples: List<Sample> }
 
 // The text's coordinates are stretched by a factor of any size, and its heights by another. That
@@ -78,8 +85,8 @@ pub fn draw_scene_file(edit rng: random.Rng, is_whole_cell: Bool = false) -> Sce
         model.visible_fraction(light, blockers, x, y)
       }
 
-      line = "{column} {row} {x.times(stretch)},{y.times(stretch)} {visible.region()} {visible}"
-      samples.push(Sample { line, visible })
+      location = "{column} {row} {x.times(stretch)},{y.times(stretch)}"
+      samples.push(Sample { location, visible })
     }
   }
 

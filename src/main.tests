@@ -42,10 +42,18 @@ fn option_for(is_whole_cell: Bool) -> Str {
   if is_whole_cell { " --whole-cell" } else { "" }
 }
 
+// Half have so few places that a partial fraction is often nearest to zero or one.
+fn draw_places(edit rng: random.Rng) -> Int {
+  most = if rng.below(2) == 0 { 2 } else { 40 }
+  drawn.between(edit rng, 1, most)
+}
+
 fn expect_modeled_output(seed: u64, is_whole_cell: Bool) {
   var rng = random.new(seed)
   file = drawn.draw_scene_file(edit rng, is_whole_cell)
   option = option_for(is_whole_cell)
+  places = draw_places(edit rng)
+  rounded = file.samples.map(sample => "{sample.line(places)}\n").join("")
   var fractions = "", map = "", image = "P2\n{file.columns} {file.rows}\n65535\n"
   for row in file.samples.chunks(file.columns) {
     for sample in row {
@@ -55,7 +63,7 @@ fn expect_modeled_output(seed: u64, is_whole_cell: Bool) {
         else => ("+", sample.visible.nearest_level(65535).clamp(1, 65534))
       }
 
-      fractions.add("{sample.line}\n")
+      fractions.add("{sample.line()}\n")
       map.add(symbol)
       image.add("{level}\n")
     }
@@ -66,6 +74,8 @@ fn expect_modeled_output(seed: u64, is_whole_cell: Bool) {
   with_tool(() => {
     write_file("drawn", file.text)
     expect run_command("fractions drawn{option}") == CommandResult { stdout: fractions }
+    expect run_command("fractions drawn{option} --decimals {places}")
+      == CommandResult { stdout: rounded }
     expect run_command("map drawn{option}") == CommandResult { stdout: map }
     expect run_command("image drawn{option}") == CommandResult { stdout: image }
   })
@@ -146,13 +156,15 @@ fn expect_modeled_faults(seed: u64, is_whole_cell: Bool) {
     command.add(" --partial-tolerance {partial}/{2 * white}")
   }
 
-  var levels = List<Int>(), wrong = List<Text>()
+  places = draw_places(edit rng)
+  var levels = List<Int>(), wrong = List<Text>(), rounded = List<Text>()
   for sample in file.samples {
     level = (sample.visible.nearest_level(white) + drawn.between(edit rng, -3, 3)).clamp(0, white)
     levels.push(level)
     halves = if sample.visible.region() == "partial" { partial } else { full }
     if model.fault(sample.visible, level, white, model.ratio(halves, 2 * white)) is some(fault) {
-      wrong.push("{sample.line} {fault} {level}/{white}")
+      wrong.push("{sample.line()} {fault} {level}/{white}")
+      rounded.push("{sample.line(places)} {fault} {level}/{white}")
     }
   }
 
@@ -161,6 +173,7 @@ fn expect_modeled_faults(seed: u64, is_whole_cell: Bool) {
     write_file("drawn", file.text)
     write_file("render", render)
     expect run_command(command) == listing(wrong, file.samples.size)
+    expect run_command("{command} --decimals {places}") == listing(rounded, file.samples.size)
   })
 }
 

@@ -149,6 +149,29 @@ pub fn Ratio.nearest_level(self, white: Int) -> Int {
   @top.mul_int(white).div_rounded(@bottom, :half_up)?.to_int() else panic("it's from 0 to 1")
 }
 
+// Writes a fraction from 0 to 1 as a decimal, by long division.
+pub fn Ratio.decimal(self, places: Int) -> Text {
+  var digits = List<Int>(), rest = copy self
+  for _ in 0..places + 2 {
+    var digit = 0
+    while not rest.is_below(ratio(digit + 1)) { digit += 1 }
+    digits.push(digit)
+    rest = rest.sub(ratio(digit)).mul(ratio(10))
+  }
+
+  // The extra digit decides the rounding, unless that would put partial beside a zero or a one.
+  extra = digits.remove(places + 1)
+  if @region() == "partial"
+      and (extra >= 5 or digits.sum() == 0)
+      and digits.find_last_where(digit => digit < 9) is some(raised)
+      and raised > 0 {
+    digits[raised] += 1
+    for edit digit in digits[raised + 1..] { digit = 0 }
+  }
+
+  "{digits[0]}.{digits[1..].map(digit => "{digit}").join("")}"
+}
+
 // What's wrong with a pixel, unless it's less than a level from the fraction, or within the
 // tolerance.
 pub fn fault(visible: Ratio, level: Int, white: Int, tolerance: Ratio) -> Text? {

@@ -7,10 +7,10 @@ import time
 from fractions import Fraction
 
 
-def means(lines):
+def means(lines, *options):
     with open("scene", "w") as file:
         file.write("\n".join(lines))
-    command = [os.environ["PROGRAM"], "fractions", "scene", "--whole-cell"]
+    command = [os.environ["PROGRAM"], "fractions", "scene", "--whole-cell", *options]
     listed = subprocess.run(command, capture_output=True, text=True)
     assert listed.returncode == 0, listed.stderr
     return [Fraction(line.split()[4]) for line in listed.stdout.splitlines()]
@@ -30,6 +30,14 @@ start = time.monotonic()
 fine = means(scene + ["floor 128x128 -100,-100 100,100"])
 assert time.monotonic() - start < 60
 assert len(fine) == 128 * 128 and sum(0 < mean < 1 for mean in fine) > len(fine) / 2
+
+# However long its ratio, a decimal is less than a unit off, and is 0 or 1 only if the mean is.
+assert max(len(str(mean)) for mean in fine) > 100
+assert any(0 < mean < 0.0005 for mean in fine) and any(0.9995 < mean < 1 for mean in fine)
+rounded = means(scene + ["floor 128x128 -100,-100 100,100"], "--decimals", "3")
+assert len(rounded) == len(fine)
+for mean, decimal in zip(fine, rounded):
+    assert abs(decimal - mean) < Fraction(1, 1000) and (0 < decimal < 1) == (0 < mean < 1), mean
 
 coarse = means(scene + ["floor 8x4 -100,-100 100,100"])
 blocks = [0] * 32
