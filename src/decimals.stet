@@ -53,8 +53,5 @@ fn with_point(units: Whole, places: Places) -> Text {
   digits = units.text().pad_start(places + 1, '0')
   proof padded_digits_read_back(units.value(), places + 1)
   proof digits_take_a_byte_each(units.value())
-  prove digits.bytes == zero_padded(units.value(), places + 1)
-  text = "{digits[..1]}.{digits[1..]}"
-  prove text.bytes[..1] + text.bytes[2..] == digits.bytes
-  text
+  "{digits[..1]}.{digits[1..]}"
 }

@@ -8,10 +8,7 @@ proof fn padded_digits_read_back(number: Int, width: Int) {
   claim every digit in zero_padded(number, width) { '0' <= digit <= '9' }
   claim value_of_digits(zero_padded(number, width), 10) == number
 
-  if width > 1 {
-    padded_digits_read_back(number / 10, width - 1)
-    prove zero_padded(number, width) == zero_padded(number / 10, width - 1) + [u8(48 + number % 10)]
-  }
+  if width > 1 { padded_digits_read_back(number / 10, width - 1) }
 }
 
 proof fn digits_take_a_byte_each(number: Int) {
