@@ -35,5 +35,6 @@
 - A render is refused if its size isn't the floor's, or if it has data before its P2 or P5, or after its last pixel.
 - A raw (P5) render's pixels follow its white level after exactly one space or line break. A comment there is refused, since readers differ on where the pixels would start. A vertical tab doesn't count as a space in any render.
 - A tolerance is a decimal or a ratio from 0 to 1, and is 0 unless it's given. It doesn't add to the allowance for rounding.
+- `--decimals` comes after the command's name. Its N may have a plus sign or leading zeros, and if it's given twice, only the last counts.
 - `check` prints its count on standard error, even when nothing disagrees.
 - `image` rounds to the nearest level, and a half goes up.

@@ -95,8 +95,23 @@ A cell's time grows faster than the number of edges that its rays can meet, and 
 | 32x32 | 1,000 small scattered pentagons | 3 |
 | 32x32 | A disc with 256 corners | 4 |
 
+## Decimals
+`fractions` and `check` take `--decimals N`, with or without `--whole-cell`. Each visible fraction is then printed as a decimal with exactly N places, in place of its ratio. N is a whole number from 1 to 40.
+
+    $ tmp/softshadow fractions examples/corner.scene --whole-cell --decimals 4
+    0 0 -4,4 partial 0.9414
+    1 0 0,4 partial 0.5313
+    2 0 4,4 partial 0.1211
+    0 1 -4,0 partial 0.9688
+    1 1 0,0 partial 0.7500
+    2 1 4,0 partial 0.5313
+
+It's rounded to the nearest, and a half goes up, except that only `shadow` is printed as zero, and only `lit` as one. So at three places 1/10000 is `partial 0.001`, and 9999/10000 is `partial 0.999`. You can filter on either the word or the number, though beyond 15 places a program that reads floating-point numbers may itself round a run of nines up to one.
+
+Positions and pixels' values are still ratios. `check` still judges by the exact fraction, so it lists the same samples and faults. `map` and `image` refuse the option.
+
 ## What's proved
-These hold for every call that returns. They start from the numbers that were read, and end before any number is turned into text.
+These hold for every call that returns. They start from the numbers that were read, and end before any number but a decimal is turned into text.
 
 **Shapes and samples**
 - A shape that's accepted is convex, and has a positive area. Its corners are among those that were given, none of them comes twice, and none that was given is outside it.
@@ -126,6 +141,12 @@ These hold for every call that returns. They start from the numbers that were re
 - A pixel is judged to agree exactly when the rule above says so. Without `--tolerance`, any light in full shadow is judged a leak, and any darkening of full light a false shadow. Nothing else is ever given those names.
 - `check` only takes a render of the floor's size, and judges each sample against the pixel in its own column and row. It prints something for each sample that disagrees, in order, and nothing for any other. It counts just those, and once it has printed them, its exit code is 0 exactly when there are none. Once its options have been read, a command that fails never exits with 0.
 
+**Decimals,** at any number of places from 1 to 40, and however long the ratio is
+- A decimal's text is one digit, a point and exactly that many more digits.
+- It reads as less than one unit of its last place from the fraction.
+- It reads as zero exactly when the fraction is 0, and as one exactly when it's 1. Any other fraction takes the nearest decimal that's neither, and a half goes up.
+- Which samples `check` lists, its count and its exit code don't depend on the option.
+
 ## What's checked at run time
 That canceling a fraction leaves no remainder, and that the two lines that make a new corner aren't parallel, are checked on every call. So is that a cell's mean is from 0 to 1. The tool would stop with exit code 101 if any of those were false.
 
@@ -136,6 +157,7 @@ Generated scenes are compared with an independent model, which measures strips o
 - Reading scenes, options and pictures, and refusing malformed ones.
 - That each command is given the right files, and that `fractions`, `map` and `image` print each sample's own answer.
 - The wording of all that's printed, including the column, row and fault in each of `check`'s entries, and that fractions are in their lowest terms.
+- That with `--decimals`, each line has its own fraction's decimal, at the places that were asked for, and is otherwise the same. The model finds its decimals by long division.
 - That the tool finishes, and doesn't panic.
 
 A cell's mean is worked out as a volume, from the rays that graze two edges (src/mean.stet explains how). That formula isn't proved. Generated cells are compared with a second model, which averages the first over the cell exactly, and some are run as files through all four commands. Many have edges that coincide or line up. A floor under 300 blockers is compared with a closed form. So these are only tested:
