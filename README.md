@@ -111,40 +111,42 @@ It's rounded to the nearest, and a half goes up, except that only `shadow` is pr
 Positions and pixels' values are still ratios. `check` still judges by the exact fraction, so it lists the same samples and faults. `map` and `image` refuse the option.
 
 ## What's proved
-These hold for every call that returns. They start from the numbers that were read, and end before any number but a decimal is turned into text.
+These hold whenever the tool gives an answer. Reading your files and options is only tested, and so is writing each line, apart from a decimal's digits.
+
+Most of the geometry is proved only for a cell's center. With `--whole-cell`, the rules for pictures and decimals are proved of whatever mean was worked out, but that the mean is right is only tested.
 
 **Shapes and samples**
-- A shape that's accepted is convex, and has a positive area. Its corners are among those that were given, none of them comes twice, and none that was given is outside it.
+- A shape that's accepted is convex, and has a positive area. It's the smallest convex shape that holds all the corners you gave, and it goes around them once.
 - A blocker from the floor to the light's height hides a point exactly when the ray to that point meets it, edges included.
 - Each sample is at the center of its cell.
+- Adding, multiplying, dividing and comparing numbers is exact at any size.
 
-**The points that a sample sees.** These leave out the points on the light's border, and those whose ray meets the line of a blocker's edge above the floor.
-- The light is cut into convex pieces, so that each point that the sample sees is in exactly one piece, and no other point is in any. So overlapping blockers never hide a point twice, and none leaks.
+**What a sample sees, without `--whole-cell`.** These leave out the points on the light's border, and those whose ray is exactly in line with a raised blocker's edge.
+- The visible part of the light is found as convex pieces. Each point that the sample sees is in exactly one piece, and no hidden point is in any. So overlapping blockers never hide a point twice, and none leaks.
 - Adding a blocker anywhere in the list never reveals a point.
 - A sample that sees even one point isn't in full shadow, and one that misses even one isn't in full light.
 
-**The fraction at a center**
-- It's the pieces' total area over the light's, where each area is the shoelace formula's. A cut neither loses area nor adds any.
-- It's from 0 to 1. It's 0 exactly when no piece is left, and 1 exactly when the light is uncut.
+**The fraction, without `--whole-cell`**
+- It's the total area of those pieces, divided by the light's area. Cutting a piece in two neither loses area nor adds any.
+- It's from 0 to 1. It's 0 exactly when no piece is left, and 1 exactly when the whole light is left as one piece.
 - Blockers above the light or below the floor leave it unchanged, wherever they're listed.
 - Listing more blockers after the others never raises it.
 - It's 0 if a blocker on the floor covers or touches the sample.
-- Adding, multiplying, dividing and comparing numbers is exact at any size.
 
-**Whole cells.** How the mean is measured is only tested (see below).
+**Whole cells**
 - A cell is exactly its own rectangle of the floor.
 - Blockers above the light or below the floor leave the mean unchanged, wherever they're listed.
-- Before a cell is measured, the blockers and edges that can't matter to it are set aside. That changes for no ray whether it's stopped. This leaves out the rays that end on the cell's or the light's border, or meet the line of a blocker's edge.
+- The blockers and edges that are picked out for a cell stop just those of its rays that the whole scene stops. This leaves out the rays that end on the cell's or the light's border, or are exactly in line with a blocker's edge.
 
 **Pictures,** with or without `--whole-cell`
 - A fraction counts as full shadow, and is drawn black, only if it's exactly 0. It counts as full light, and is drawn white, only if it's exactly 1. Any other takes the nearest gray level that's neither.
-- A pixel is judged to agree exactly when the rule above says so. Without `--tolerance`, any light in full shadow is judged a leak, and any darkening of full light a false shadow. Nothing else is ever given those names.
+- A pixel agrees exactly when it's the fraction rounded up or down, or is within the tolerance for its region. Without `--tolerance`, any light in full shadow is judged a leak, and any darkening of full light a false shadow. Nothing else is ever given those names.
 - `check` only takes a render of the floor's size, and judges each sample against the pixel in its own column and row. It prints something for each sample that disagrees, in order, and nothing for any other. It counts just those, and once it has printed them, its exit code is 0 exactly when there are none. Once its options have been read, a command that fails never exits with 0.
 
 **Decimals,** at any number of places from 1 to 40, and however long the ratio is
 - A decimal's text is one digit, a point and exactly that many more digits.
-- It reads as less than one unit of its last place from the fraction.
-- It reads as zero exactly when the fraction is 0, and as one exactly when it's 1. Any other fraction takes the nearest decimal that's neither, and a half goes up.
+- It differs from the fraction by less than one unit of its last place.
+- It's zero exactly when the fraction is 0, and one exactly when the fraction is 1. Any other fraction takes the nearest decimal that's neither, and a half goes up.
 - Which samples `check` lists, its count and its exit code don't depend on the option.
 
 ## What's checked at run time
@@ -154,13 +156,13 @@ That canceling a fraction leaves no remainder, and that the two lines that make 
 Generated scenes are compared with an independent model, which measures strips of the light and not pieces. Some are run as files through all four commands, with numbers of up to about 200 bits, and with generated renders. Large scenes are compared with a closed form.
 - That the fraction doesn't depend on how the light happened to be cut. So it's only tested that reordering or repeating blockers changes nothing, and that one that's inserted before others never raises the fraction.
 - That every valid shape is accepted, and that the light has to be a rectangle.
-- Reading scenes, options and pictures, and refusing malformed ones.
+- Reading scenes, options and pictures, and refusing malformed ones. That includes making a rectangle from two corners, and which way up the floor is.
 - That each command is given the right files, and that `fractions`, `map` and `image` print each sample's own answer.
 - The wording of all that's printed, including the column, row and fault in each of `check`'s entries, and that fractions are in their lowest terms.
 - That with `--decimals`, each line has its own fraction's decimal, at the places that were asked for, and is otherwise the same. The model finds its decimals by long division.
 - That the tool finishes, and doesn't panic.
 
-A cell's mean is worked out as a volume, from the rays that graze two edges (src/mean.stet explains how). That formula isn't proved. Generated cells are compared with a second model, which averages the first over the cell exactly, and some are run as files through all four commands. Many have edges that coincide or line up. A floor under 300 blockers is compared with a closed form. So these are only tested:
+A cell's mean is worked out as a volume, from the rays that graze two edges (src/mean.stet explains how). That formula isn't proved, and nor are the shortcuts that skip blockers while it's worked out. Generated cells are compared with a second model, which averages the first over the cell exactly, and some are run as files through all four commands. Many have edges that coincide or line up. A floor under 300 blockers is compared with a closed form. So these are only tested:
 - That a cell's fraction is exactly its mean, and that the small cells within a large one average to its fraction.
 - That a cell is in full shadow only when no share of its rays gets through, and in full light only when no share is stopped.
 - That overlapping blockers never count twice in a cell, that blockers that meet leave no leak, and that adding a blocker never brightens a cell.
