@@ -35,3 +35,47 @@ You've settled these two already, so they're only a reminder.
 - **Rules of whole cells:** about 57,000 scenes full of ties, with up to 14 blockers. Cells were subdivided, and blockers shuffled, repeated and removed. In about half, the light and the cell were swapped.
 - **Input:** malformed shapes, numbers, line breaks, pictures and option values; files that were doubled, cut short or reached through a link; `image` piped into `check`; and full or closed output.
 - **Size:** a 4096x2048 floor, the start of the largest floor, 1,000-digit coordinates, meshes of 800 triangles, lattices, stacks, discs and 100 copies of one blocker.
+
+## 2027-01-08, at a5e396b
+A second review of the same code, of what the first didn't try. Two more bugs were found, both in speed. No wrong answer or panic was found. The bug and the decisions above are still open.
+
+README.md does warn that time grows with the blockers and edges that a sample's rays can meet. These count as bugs all the same, since the program gives the same bytes in seconds when the same scene is written another way. Both use this scene, which has 1,000 small leaves under a roof that hides the whole light from the whole floor. So the right map is all `#`, and every run below printed that. The times are on four cores.
+
+    python3 - > tmp/leaves.scene <<'END'
+    import random
+    r = random.Random(1)
+    print("light 1000 -1000,-1000 1000,1000")
+    print("floor 128x128 -400,-400 400,400")
+    for _ in range(1000):
+        x, y = r.randint(-800, 800), r.randint(-800, 800)
+        print(f"blocker {r.randint(400, 600)} {x},{y} {x + 40},{y + 10} {x + 15},{y + 35}")
+    print("blocker 800 -2000,-2000 2000,2000")
+    END
+
+### Bug: with `--whole-cell`, a roof that's given as two triangles turns seconds into minutes
+The input keeps 300 of the leaves, and splits the roof along its diagonal, as a mesh exporter would.
+
+    { head -n 302 tmp/leaves.scene
+      echo "blocker 800 -2000,-2000 2000,-2000 2000,2000"
+      echo "blocker 800 -2000,-2000 2000,2000 -2000,2000"; } > tmp/halves.scene
+    tmp/main map tmp/halves.scene --whole-cell
+
+**The right result** takes seconds. With the same leaves and the roof as one rectangle, it takes 1.5 seconds.
+
+**The program** took 424 seconds. Listing the triangles first doesn't cure it: with 200 leaves and a 32x32 floor, that took 7.4 seconds, against 0.06 for the rectangle.
+
+### Bug: without `--whole-cell`, a roof that's listed last turns a second into minutes
+
+    tmp/main map tmp/leaves.scene
+
+**The right result** takes seconds. NOTES.md says that a scene's lines may come in any order, and with these lines reversed (`tac`) it takes 1.1 seconds. Even `--whole-cell` takes only 4.6 on the file as it is.
+
+**The program** took 211 seconds. Nothing tells a user that the order matters to the time.
+
+### For the owner to decide
+- **A render with very few gray levels passes almost anywhere in partial shadow.** A pixel may round either way, so with a white level of 1, both `P2 3 2 1 1 0 0 1 0 0` and `P2 3 2 1 1 1 0 1 1 1` pass against examples/corner.scene. That's NOTES.md's rule, but a hard shadow that's saved as such a mask passes for a soft one, with no warning.
+
+### What was tried
+- **The same scene, written another way:** about 6,900 random scenes, a quarter at centers and the rest for whole cells. Each was scaled, moved and sheared by amounts up to 2^128, many at the limits of 32, 64 and 128 bits. Each was also turned, mirrored, given corners along its edges, and cut into shuffled triangles. Every fraction stayed the same, and was in its lowest terms.
+- **Files and pipes:** a render that came 40 seconds late, a reader that stalled as long, named pipes, both files emptied during a 3840x2160 `check`, a limit on the output's size, and closed or full standard error. Also odd file names, swapped files, Latin-1 and UTF-16 scenes (both refused), and 10,000 scenes and renders with a few bytes changed.
+- **Speed:** 20 pentagons on a 128x128 floor take 17 seconds with `--whole-cell`, even with coordinates of 10^16. A shuffled mesh takes three times as long as an ordered one. Two scenes were slow with `--whole-cell`, as README.md warns: a disc as a fan of 64 triangles took 29 seconds (2.5 as one shape), and a ball as 16 slices of 32 corners was stopped after 45 seconds on a 64x64 floor.
