@@ -1,7 +1,7 @@
 # Notes
 
 ## Open questions about the spec
-- With `--decimals`, what should a partial fraction print if its nearest decimal is zero or one? The ticket asks for the nearest, and also for `partial` never to stand beside a zero or a one. I kept the word exact (rules 3 and 9) and the two together (rule 12), so at three places 1/10000 is `partial 0.001`, and 9999/10000 is `partial 0.999`. That's still less than one unit off (rule 11), and is how `image` treats black and white.
+None.
 
 ## Rules that must always hold
 1. The fraction that I'm given is exactly the share of the light that the sample sees, however large the coordinates are.
@@ -24,7 +24,7 @@
 - With `--whole-cell`, a blocker on the floor hides all the light from the part of the cell that it covers. One that only touches the cell's edge or corner hides nothing.
 - With `--whole-cell`, the position that's printed is still the cell's center. The cell's mean decides its region, and so which tolerance applies and what a fault is called.
 - The regions of full light and shadow are sets of samples, and not outlines.
-- A render is a PGM picture of the visible fraction alone, with no gamma, cosine or falloff. A pixel may round the fraction up or down, and any more error has to be allowed by an option.
+- A render is a PGM picture of the visible fraction alone, with no gamma, cosine or falloff. A pixel may round the fraction up or down, however few gray levels the render has, and any more error has to be allowed by an option.
 - A render may be black or white in partial shadow, if that's within the rounding or the tolerance: 0/255 agrees with 1/1000. So a shadow that starts that little too early isn't listed, and nor is full light that does.
 - A plain (P2) render needn't end with a space or a line break. So one that's cut off inside its last number is judged by the digits that are left. A scene that's cut off can pass for a whole one too.
 - No scene is refused for how many blockers or corners it has, though thousands are slow.
@@ -35,6 +35,8 @@
 - A render is refused if its size isn't the floor's, or if it has data before its P2 or P5, or after its last pixel.
 - A raw (P5) render's pixels follow its white level after exactly one space or line break. A comment there is refused, since readers differ on where the pixels would start. A vertical tab doesn't count as a space in any render.
 - A tolerance is a decimal or a ratio from 0 to 1, and is 0 unless it's given. It doesn't add to the allowance for rounding.
-- `--decimals` comes after the command's name. Its N may have a plus sign or leading zeros, and if it's given twice, only the last counts.
+- `--decimals` comes after the command's name. Its N may have a plus sign or leading zeros.
+- When `--decimals` or a tolerance is given twice, only its last value is read, so a bad one before it isn't refused.
+- A partial fraction whose nearest decimal is zero or one takes the next decimal in. So at three places 1/10000 is `partial 0.001`, and 9999/10000 is `partial 0.999`.
 - `check` prints its count on standard error, even when nothing disagrees.
 - `image` rounds to the nearest level, and a half goes up.

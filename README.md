@@ -60,6 +60,8 @@ A pixel agrees if it's the exact fraction rounded up or down to a gray level, or
     2 0 4,4 shadow 0 leak 3/255
     the render disagrees at 1 of 6 samples
 
+A pixel may round either way, however few gray levels the render has. With a white level of 1, any pixel agrees in partial shadow, so a hard shadow can pass for a soft one.
+
 A plain (P2) render that's cut off inside its last number can't be told from a whole one, so that pixel is judged by the digits that are left.
 
 The exit code is 0 for success, 1 if the render disagrees, 2 for bad input and 3 if output was lost. If the reader of a pipe goes away, as `head` does, it's 141.

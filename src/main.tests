@@ -122,6 +122,13 @@ test "check lists each kind of fault, unless it's within its tolerance" with sce
   })
 }
 
+test "with a white level of 1, any pixel agrees in partial shadow" with scenarios {
+  with_tool(() => {
+    write_file("render", "P2\n3 2\n1\n{each("1 0 1 1 1 0", "1 1 1 1 0 1")}\n")
+    expect run_command("check corner render") == listing(["2 0 4,4 shadow 0 leak 1/1"])
+  })
+}
+
 fn render_of(file: drawn.SceneFile, white: Int, levels: [Int], is_raw: Bool) -> List<u8> {
   magic = if is_raw { "P5" } else { "P2" }
   var bytes = "{magic} {file.columns} {file.rows} {white}\n".into_bytes()
@@ -385,6 +392,15 @@ test "--decimals takes only a whole number from 1 to 40" with scenarios {
 
       expect_decimals_refused("{command} --decimals 18446744073709551619")
     }
+  })
+}
+
+test "only the last value of an option is read" with scenarios {
+  option = each("--decimals", "--tolerance", "--partial-tolerance")
+  with_tool(() => {
+    write_file("render", "P2 3 2 100  98 55 1  100 74 50")
+    expect run_command("check corner render {option} abc {option} 1")
+      == run_command("check corner render {option} 1")
   })
 }
 
