@@ -1,0 +1,77 @@
+#!/usr/bin/env python3
+# Runs the built program, $PROGRAM, on scenes that are written in two ways. Both have to give the
+# same answers, in about the same time.
+import os
+import random
+import resource
+import subprocess
+
+
+# Returns the output and the processor time, which depends little on what else is running.
+def run(lines, options):
+    with open("scene", "w") as file:
+        file.write("\n".join(lines))
+    start = resource.getrusage(resource.RUSAGE_CHILDREN).ru_utime
+    command = [os.environ["PROGRAM"], "fractions", "scene", *options]
+    listed = subprocess.run(command, capture_output=True, text=True)
+    assert listed.returncode == 0, listed.stderr
+    return listed.stdout, resource.getrusage(resource.RUSAGE_CHILDREN).ru_utime - start
+
+
+def line(keyword, height, corners):
+    return f"{keyword} {height} " + " ".join(f"{x},{y}" for x, y in corners)
+
+
+def rectangle(left, bottom, right, top):
+    return [(left, bottom), (right, bottom), (right, top), (left, top)]
+
+
+LIGHT = rectangle(-1000, -1000, 1000, 1000)
+too_slow = []
+
+
+# Each form is a list of heights and corners. The other may take three times as long as the quick
+# one, or 5 seconds of four cores for each 128x128 samples if that's more.
+def compare(name, quick, other, *options, size=16, light=LIGHT):
+    setting = [line("light", 1000, light), f"floor {size}x{size} -400,-400 400,400"]
+    expected, quick_time = run(setting + [line("blocker", *shape) for shape in quick], options)
+    found, time = run(setting + [line("blocker", *shape) for shape in other], options)
+    assert found == expected, name
+    if time > max(3 * quick_time, 5 * 4 * (size / 128) ** 2):
+        too_slow.append(f"{name}: {time:.2f} s, against {quick_time:.2f} s")
+
+
+def scatter_leaves(rng, count):
+    leaves = []
+    for _ in range(count):
+        x, y = rng.randint(-800, 800), rng.randint(-800, 800)
+        leaves.append((rng.randint(400, 600), [(x, y), (x + 40, y + 10), (x + 15, y + 35)]))
+    return leaves
+
+
+def triangles(corners):
+    return [[corners[0], corners[at - 1], corners[at]] for at in range(2, len(corners))]
+
+
+def at_height(height, outlines):
+    return [(height, corners) for corners in outlines]
+
+
+def shuffled(rng, shapes):
+    return rng.sample(shapes, len(shapes))
+
+
+rng = random.Random(1)
+leaves = scatter_leaves(rng, 1000)
+roof = rectangle(-2000, -2000, 2000, 2000)
+whole, halves = [(800, roof)], at_height(800, triangles(roof))
+steps = range(-2000, 2000, 1000)
+squares = [rectangle(x, y, x + 1000, y + 1000) for x in steps for y in steps]
+mesh = at_height(800, [part for square in squares for part in triangles(square)])
+
+few = leaves[:300]
+compare("two triangles last", few + whole, few + halves, "--whole-cell")
+compare("two triangles first", few + whole, halves + few, "--whole-cell")
+compare("32 triangles among leaves", mesh, shuffled(rng, few + mesh), "--whole-cell")
+
+assert not too_slow, "\n".join(too_slow)
