@@ -61,6 +61,35 @@ def shuffled(rng, shapes):
     return rng.sample(shapes, len(shapes))
 
 
+def draw_light(rng):
+    x, y = rng.randint(500, 1000), rng.randint(0, 1000)
+    return rng.choice([LIGHT, [(x, y), (-y, x), (-x, -y), (y, -x)]])
+
+
+# At any height, it hides all of any light that's drawn.
+def draw_roof(rng):
+    square = rectangle(-1500, -1500, 1500, 1500)
+    return [(x + rng.randint(-400, 400), y + rng.randint(-400, 400)) for x, y in square]
+
+
+def twice_area(one, two, three):
+    return (two[0] - one[0]) * (three[1] - one[1]) - (two[1] - one[1]) * (three[0] - one[0])
+
+
+# Cuts a shape into triangles of all sizes, down to slivers that are smaller than a leaf.
+def draw_parts(rng, corners):
+    parts = triangles(corners)
+    for _ in range(rng.randint(0, 12)):
+        part = rng.choice(parts)
+        weights = [rng.choice([1, 50, 100]) for _ in part]
+        point = [sum(w * c for w, c in zip(weights, axis)) // sum(weights) for axis in zip(*part)]
+        thirds = [[part[at - 1], part[at], point] for at in range(3)]
+        if all(twice_area(*third) > 0 for third in thirds):
+            parts.remove(part)
+            parts += thirds
+    return parts
+
+
 rng = random.Random(1)
 leaves = scatter_leaves(rng, 1000)
 roof = rectangle(-2000, -2000, 2000, 2000)
@@ -73,5 +102,14 @@ few = leaves[:300]
 compare("two triangles last", few + whole, few + halves, "--whole-cell")
 compare("two triangles first", few + whole, halves + few, "--whole-cell")
 compare("32 triangles among leaves", mesh, shuffled(rng, few + mesh), "--whole-cell")
+
+# However a roof is cut up, and wherever its parts are listed, it's about as quick as a whole one
+# that's listed first. It may be on the floor, under or over the leaves, among them or on the light.
+for height in [0, 1, 250, leaves[0][0], leaves[1][0], 700, 999, 1000]:
+    light, outline = draw_light(rng), draw_roof(rng)
+    first, parts = [(height, outline)], at_height(height, draw_parts(rng, outline))
+    name = f"{len(parts)} parts at height {height}"
+    mixed = shuffled(rng, few + parts)
+    compare(f"cells under {name}", first + few, mixed, "--whole-cell", light=light)
 
 assert not too_slow, "\n".join(too_slow)
