@@ -276,6 +276,54 @@ test "image shows the thinnest crack in a huge cell" with scenarios {
   })
 }
 
+const three_leaves = """
+  light 1000 -1000,-1000 1000,1000
+  blocker 595 -525,365 -485,375 -510,400
+  blocker 430 -671,-278 -631,-268 -656,-243
+  blocker 515 214,758 254,768 229,793
+  """
+
+test "a thin crack between a roof's parts lets light through" with scenarios {
+  lines = [
+    three_leaves,
+    "blocker 800 -2000,-2000 2000,-2000 2000,1999",
+    "blocker 800 -2000,-2000 2000,2000 -2000,2000",
+    "floor 2x2 -400,-400 400,400",
+  ]
+  expected = """
+    0 0 -200,200 partial 11396429/38390400000
+    1 0 200,200 partial 6015737392259/19190401200000000
+    0 1 -200,-200 partial 2959271130749/9825485414400000
+    1 1 200,-200 partial 2917854923651/9825485414400000
+    """
+  with_tool(() => {
+    expect run_on_cells("fractions", lines) == CommandResult { stdout: "{expected}\n" }
+  })
+}
+
+test "a step between the heights of a roof's parts lets light through" with scenarios {
+  lines = [
+    three_leaves,
+    "blocker 800 -2000,-2000 2000,-2000 2000,2000",
+    "blocker 801 -2000,-2000 2000,2000 -2000,2000",
+    "floor 3x3 -400,-400 400,400",
+  ]
+  expected = """
+    0 0 -800/3,800/3 partial 107359/277171632
+    1 0 0,800/3 partial 277181/1385858160
+    2 0 800/3,800/3 partial 94523/2771716320
+    0 1 -800/3,0 partial 277181/1385858160
+    1 1 0,0 partial 94523/2771716320
+    2 1 800/3,0 shadow 0
+    0 2 -800/3,-800/3 partial 94523/2771716320
+    1 2 0,-800/3 shadow 0
+    2 2 800/3,-800/3 shadow 0
+    """
+  with_tool(() => {
+    expect run_on_cells("fractions", lines) == CommandResult { stdout: "{expected}\n" }
+  })
+}
+
 test "check accepts a render that averages its pixels only with --whole-cell" with scenarios {
   with_tool(() => {
     write_file("render", "P2\n3 2\n255\n240 135 31 247 191 135\n")

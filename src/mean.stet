@@ -15,6 +15,7 @@ import ./fan { Fan, Patch }
 import ./fraction { Fraction }
 import ./plane { Point }
 import ./polygon { Polygon }
+import ./roof
 import ./shadow { Blocker, Light }
 import ./whole { Whole }
 
@@ -22,6 +23,7 @@ import ./whole { Whole }
 pub fn mean_fraction(light: Light, blockers: [Blocker], cell: Polygon) -> Fraction {
   claim 0 <= result.top() <= result.bottom()
 
+  if roof.is_over(light, blockers, cell) { return fraction.of_int(0) }
   share_past(beam.obstacles(light, blockers, cell), light, cell)
 }
 
@@ -37,13 +39,13 @@ pub proof fn blockers_out_of_reach_do_nothing(
       and mean_fraction(light, other, cell) returns second {
     first == second
   } by {
+    roof.only_reach_matters(light, one, other, cell)
     beam.only_reach_matters(light, one, other, cell)
   }
 }
 
 fn share_past(take obstacles: List<Sheet>, light: Light, cell: Polygon) -> Fraction {
   if obstacles.is_empty() { return fraction.of_int(1) }
-  if obstacles.any(sheet => sheet.edges.is_empty()) { return fraction.of_int(0) }
 
   var sheets: List<Sheet> = [
     beam.whole_sheet(Whole(0), cell),

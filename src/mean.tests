@@ -103,6 +103,24 @@ test "cutting each blocker into triangles that meet along their edges leaks noth
   expect Trial { ..trial, blockers }.mean() == trial.mean()
 }
 
+test "a roof's tiles match the model, though one may be missing, raised or moved" (seed: u64) {
+  var rng = random.new(seed)
+  var trial = draw_trial(edit rng, 2, most_blockers: 1)
+  (height, reach) = (between(edit rng, 0, light_height), between(edit rng, 3, 20))
+  hub = (between(edit rng, -1, 1), between(edit rng, -1, 1))
+  rim = [(2 * reach, -reach), (0, 2 * reach), (-2 * reach, -reach)]
+  trial.blockers =
+    List.filled_by(3, at => model.Sheet { height, corners: [hub, rim[at], rim[(at + 1) % 3]] })
+  match rng.below(5) {
+    0 => trial.blockers.truncate(2)
+    1 => trial.blockers[0].height += 1
+    2 => trial.blockers[0].corners[0].0 += 1
+    else => {}
+  }
+
+  expect "{trial.mean()}" == trial.modeled()
+}
+
 test "adding a blocker never brightens a cell, and one above the light does nothing" (seed: u64) {
   var rng = random.new(seed)
   trial = draw_crowd(edit rng)

@@ -39,6 +39,18 @@ pub spec fn is_part_way(from: Point, middle: Point, to: Point, part: Int, all: I
     and rise(from, middle) * to.w.value() * all == rise(from, to) * middle.w.value() * part
 }
 
+pub fn part_way(from: Point, to: Point, part: Whole, all: Whole) -> Point {
+  require all.sign() > 0
+  claim is_part_way(from, result, to, part.value(), all.value())
+
+  (from_weight, to_weight) = (all.sub(part).mul(to.w), part.mul(from.w))
+  Point(
+    from.x.mul(from_weight).add(to.x.mul(to_weight)),
+    from.y.mul(from_weight).add(to.y.mul(to_weight)),
+    all.mul(from.w).mul(to.w),
+  )
+}
+
 // Whether the points are in the same place. `==` would also compare their denominators.
 pub fn Point.is_at(self, other: Point) -> Bool {
   claim result == coincide(self, other)
@@ -97,7 +109,18 @@ pub fn line_through(from: Point, to: Point) -> Line {
 pub fn Line.side(self, point: Point) -> Int {
   claim result == if @at(point) < 0 { -1 } else if @at(point) == 0 { 0 } else { 1 }
 
+  if @small_sum(point) is some(sum) { return Int(sum.sign()) }
   @a.mul(point.x).add(@b.mul(point.y)).add(@c.mul(point.w)).sign()
+}
+
+// Most of a scene's time goes to `side`, and this is much quicker when each number fits in an Int.
+fn Line.small_sum(self, point: Point) -> i128? {
+  claim if result is some(sum) { sum == @at(point) }
+
+  across = i128(try @a.to_int()) * i128(try point.x.to_int())
+  up = i128(try @b.to_int()) * i128(try point.y.to_int())
+  offset = i128(try @c.to_int()) * i128(try point.w.to_int())
+  (try across.checked_add(up)).checked_add(offset)
 }
 
 // Returns the same line, with its sides swapped.
@@ -106,6 +129,9 @@ pub fn Line.flipped(self) -> Line {
 
   Line { a: @a.neg(), b: @b.neg(), c: @c.neg() }
 }
+
+// Returns 1 if the other line heads to the left of this one, -1 if to the right, and otherwise 0.
+pub fn Line.turn_to(self, other: Line) -> Int { determinant(@a, @b, other.a, other.b).sign() }
 
 pub fn Line.is_perpendicular_to(self, other: Line) -> Bool {
   @a.mul(other.a).add(@b.mul(other.b)).sign() == 0

@@ -212,6 +212,33 @@ pub fn Polygon.side_ends(self, index: Int) -> (Point, Point) {
   (@corners[first].point, @corners[last].point)
 }
 
+pub fn Polygon.edges(self) -> List<Line> { @corners.map(corner => corner.onward) }
+
+// Whether the point is inside the polygon or on its border.
+pub fn Polygon.has(self, point: Point) -> Bool {
+  @corners.all(corner => corner.onward.side(point) >= 0)
+}
+
+// Returns a point that's strictly inside, which is a weighted mean of the corners.
+pub fn Polygon.inner_point(self) -> Point {
+  var sum = copy @corners[0].point
+  for corner in @corners[1..] {
+    sum = Point(sum.x.add(corner.point.x), sum.y.add(corner.point.y), sum.w.add(corner.point.w))
+  }
+
+  sum
+}
+
+// Returns the position of a corner that's furthest toward the line's outer side.
+pub fn Polygon.outermost(self, line: Line) -> Int {
+  for index, corner in @corners {
+    next = after(index, @corners.size)
+    if line.turn_to(corner.onward) < 0 <= line.turn_to(@corners[next].onward) { return next }
+  }
+
+  panic("an outline that heads outward has to turn back")
+}
+
 pub fn Polygon.is_rectangle(self) -> Bool {
   @corners.size == 4
     and [1, 2, 3].all(at => @corners[at - 1].onward.is_perpendicular_to(@corners[at].onward))

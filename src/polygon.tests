@@ -65,8 +65,6 @@ fn box(left: Int, bottom: Int, right: Int, top: Int) -> Polygon {
   shape([(left, bottom), (right, bottom), (right, top), (left, top)])
 }
 
-fn Polygon.edges(self) -> List<Line> { @corners.map(corner => corner.onward) }
-
 fn areas_left(polygon: Polygon, hole: Polygon) -> Text {
   polygon.subtract(hole.edges()).map(piece => "{piece.area()}").join(" ")
 }
