@@ -53,6 +53,19 @@ def triangles(corners):
     return [[corners[0], corners[at - 1], corners[at]] for at in range(2, len(corners))]
 
 
+# Divides each edge into this many, which has to leave whole numbers.
+def subdivided(corners, count):
+    return [
+        (x + (next_x - x) * step // count, y + (next_y - y) * step // count)
+        for (x, y), (next_x, next_y) in zip(corners, corners[1:] + corners[:1])
+        for step in range(count)
+    ]
+
+
+def started_at(start, corners):
+    return corners[start:] + corners[:start]
+
+
 def at_height(height, outlines):
     return [(height, corners) for corners in outlines]
 
@@ -111,5 +124,12 @@ for height in [0, 1, 250, leaves[0][0], leaves[1][0], 700, 999, 1000]:
     name = f"{len(parts)} parts at height {height}"
     mixed = shuffled(rng, few + parts)
     compare(f"cells under {name}", first + few, mixed, "--whole-cell", light=light)
+
+square, kite = rectangle(-640, -640, 640, 640), [(0, -640), (320, 0), (0, 384), (-320, 0)]
+for name, plain, corners in [
+    ("a square with 256 corners", square, subdivided(square, 64)),
+    ("a kite with 256 corners", kite, started_at(20, subdivided(kite[::-1], 64))),
+]:
+    compare(name, [(500, plain)], [(500, corners)], "--whole-cell")
 
 assert not too_slow, "\n".join(too_slow)
