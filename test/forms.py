@@ -132,4 +132,17 @@ for name, plain, corners in [
 ]:
     compare(name, [(500, plain)], [(500, corners)], "--whole-cell")
 
+# Only a shape's real corners cost time, wherever its outline starts and whichever way it runs.
+for _ in range(4):
+    light, height = draw_light(rng), rng.randint(0, 1000)
+    outline = rng.choice([draw_roof(rng), triangles(draw_roof(rng))[0]])
+    plain = [(x // 500 * 120, y // 500 * 120) for x, y in outline]
+    corners = []
+    for corner in subdivided(plain[:: rng.choice([1, -1])], 120):
+        corners += [corner] * rng.randint(1 if corner in plain else 0, 2)
+    corners = started_at(rng.randrange(len(corners)), corners)
+    name, forms = f"{len(corners)} corners", ([(height, plain)], [(height, corners)])
+    compare(f"cells under {name}", *forms, "--whole-cell", size=8, light=light)
+    compare(f"centers under {name}", *forms, size=64, light=light)
+
 assert not too_slow, "\n".join(too_slow)
