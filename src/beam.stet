@@ -8,7 +8,6 @@ import ./whole { Whole }
 
 part proofs/beam
 
-// `from` and `to` are the ends of the whole straight side that the edge is part of.
 pub data Edge { line: Line, from: Point, to: Point }
 
 // Whether the edge crosses or touches the other's line, and doesn't lie along it.
@@ -35,8 +34,8 @@ pub fn whole_sheet(height: Whole, outline: Polygon) -> Sheet {
 }
 
 fn edge_of(outline: Polygon, index: Int) -> Edge {
-  (from, to) = outline.side_ends(index)
-  Edge { line: outline.corners[index].onward, from, to }
+  (corner, next) = (outline.corners[index], outline.corners[(index + 1) % outline.corners.size])
+  Edge { line: corner.onward, from: corner.point, to: next.point }
 }
 
 spec fn is_in_beam(light: Light, cell: Polygon, sample: Point, target: Point) -> Bool {

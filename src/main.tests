@@ -324,6 +324,28 @@ test "a step between the heights of a roof's parts lets light through" with scen
   })
 }
 
+test "a corner that's just out of line counts, among others that lie along an edge" with scenarios {
+  lines = [
+    "light 100 -100,-100 100,100",
+    "floor 3x3 -150,-150 150,150",
+    "blocker 50 64,-32 64,0 64,32 64,64 32,64 0,64 -32,64 -64,64 -64,32 -64,0 -64,-32 -64,-64 0,-65 64,-64",
+  ]
+  expected = """
+    0 0 -100,100 partial 369/625
+    1 0 0,100 partial 5867/15625
+    2 0 100,100 partial 369/625
+    0 1 -100,0 partial 17569/46875
+    1 1 0,0 partial 57241292831/1228800000000
+    2 1 100,0 partial 17569/46875
+    0 2 -100,-100 partial 367/625
+    1 2 0,-100 partial 11830589/32000000
+    2 2 100,-100 partial 367/625
+    """
+  with_tool(() => {
+    expect run_on_cells("fractions", lines) == CommandResult { stdout: "{expected}\n" }
+  })
+}
+
 test "check accepts a render that averages its pixels only with --whole-cell" with scenarios {
   with_tool(() => {
     write_file("render", "P2\n3 2\n255\n240 135 31 247 191 135\n")

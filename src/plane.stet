@@ -59,6 +59,13 @@ pub fn Point.is_at(self, other: Point) -> Bool {
     and determinant(@y, @w, other.y, other.w).sign() == 0
 }
 
+// Whether the point is on the straight path between two others, and at neither end.
+pub fn Point.lies_between(self, from: Point, to: Point) -> Bool {
+  (x, y) = arrow(from, self)
+  (next_x, next_y) = arrow(self, to)
+  determinant(x, y, next_x, next_y).sign() == 0 and x.mul(next_x).add(y.mul(next_y)).sign() > 0
+}
+
 // The line ax + by + c = 0. Its inner side is where that sum is positive.
 pub data Line { a: Whole, b: Whole, c: Whole }
 

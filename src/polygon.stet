@@ -122,7 +122,8 @@ pub table Flaw | message: Str {
   not_convex   | "the corners don't go around a convex shape"
 }
 
-// The points may run either way around. A point that's repeated at once counts as one.
+// The points may run either way around. A point that's repeated at once counts as one, and one that
+// lies along an edge isn't kept.
 pub fn Polygon.new(points: [Point]) -> Polygon {
   // The polygon is the smallest convex one that has all the points, and goes around them once.
   claim if succeeds {
@@ -178,6 +179,16 @@ fn outline(points: [Point]) -> List<Corner> {
     plane.coincide(corner.point, end) or corner.onward.advance(corner.point, end) > 0
   }
 
+  ring = turning_points(without_repeats(points))
+  List.filled_by(ring.size, at => Corner {
+    point: ring[at],
+    onward: plane.line_through(ring[at], ring[after(at, ring.size)]),
+  })
+}
+
+fn without_repeats(points: [Point]) -> List<Point> {
+  claim every kept in result { points.has(kept) }
+
   var ring = List<Point>()
   for point in points {
     invariant every kept in ring { points.has(kept) }
@@ -187,10 +198,21 @@ fn outline(points: [Point]) -> List<Corner> {
   }
 
   if ring.size > 1 and ring[0].is_at(ring[ring.size - 1]) { ring.truncate(ring.size - 1) }
-  List.filled_by(ring.size, at => Corner {
-    point: ring[at],
-    onward: plane.line_through(ring[at], ring[after(at, ring.size)]),
-  })
+  ring
+}
+
+// Leaves out the points that a ring goes straight through. One where it doubles back is kept.
+fn turning_points(ring: [Point]) -> List<Point> {
+  claim every kept in result { ring.has(kept) }
+
+  var turning = List<Point>()
+  for at, point in ring {
+    if not point.lies_between(ring[previous(at, ring.size)], ring[after(at, ring.size)]) {
+      turning.push(point)
+    }
+  }
+
+  turning
 }
 
 // Returns the next position around a ring of this size.
@@ -200,16 +222,6 @@ fn after(index: Int, size: Int) -> Int {
 
 fn previous(index: Int, size: Int) -> Int {
   if index == 0 { size - 1 } else { index - 1 }
-}
-
-// Returns both ends of the straight side that an edge is part of. They're the edge's own, unless
-// there are corners along that side.
-pub fn Polygon.side_ends(self, index: Int) -> (Point, Point) {
-  (line, size) = (@corners[index].onward, @corners.size)
-  var first = index, last = after(index, size)
-  while line.side(@corners[previous(first, size)].point) == 0 { first = previous(first, size) }
-  while line.side(@corners[after(last, size)].point) == 0 { last = after(last, size) }
-  (@corners[first].point, @corners[last].point)
 }
 
 pub fn Polygon.edges(self) -> List<Line> { @corners.map(corner => corner.onward) }

@@ -102,7 +102,11 @@ test "two shapes intersect in what they share, unless that has no area" {
 
 test "a side runs on past the corners that lie along it" {
   triangle = shape([(2, 0), (3, 0), (4, 0), (0, 4), (0, 0)])
-  sides = List.filled_by(5, index => triangle.side_ends(index))
-  expect sides.map(((from, to)) => "{from} {to}").join("; ")
-    == "0,0 4,0; 0,0 4,0; 4,0 0,4; 0,4 0,0; 0,0 4,0"
+  expect triangle.corners.map(corner => "{corner.point}").join(" ") == "4,0 0,4 0,0"
+}
+
+test "a corner that's barely out of line is kept, and one that's barely a dent is refused" {
+  far = 1_000_000_000_000_000_000
+  expect shape([(0, 0), (far + 1, 1), (2 * far, 2), (0, 9)]).corners.size == 4
+  expect shape([(0, 0), (far - 1, 1), (2 * far, 2), (0, 9)]) fails :not_convex
 }

@@ -67,7 +67,10 @@ fn Draft.add(edit self, words: [Str]) {
       @light = parse_light(height, words[2..])
     }
     ["blocker", height, ..] => {
-      @blockers.push(Blocker { height: parse_whole(height), outline: parse_outline(words[2..]) })
+      @blockers.push(Blocker {
+        height: parse_whole(height),
+        outline: outline_of(parse_corners(words[2..])),
+      })
     }
     ["floor", size, one, other] => {
       if @grid is not none { fail error("there's already a floor") }
@@ -84,19 +87,24 @@ fn parse_light(height_word: Str, corner_words: [Str]) -> Light {
     fail error("the light must be above the floor, which is at height 0")
   }
 
-  outline = parse_outline(corner_words)
-  if not outline.is_rectangle() {
+  points = parse_corners(corner_words)
+  outline = outline_of(points)
+  are_corners = points.all(point => outline.corners.any(corner => corner.point.is_at(point)))
+  if not (outline.is_rectangle() and are_corners) {
     fail error("the light must have four corners, at right angles")
   }
 
   Light { height, outline }
 }
 
-fn parse_outline(words: [Str]) -> Polygon {
+fn parse_corners(words: [Str]) -> List<Point> {
   points = words.map(parse_point)
 
   // Two corners are the opposite ones of a rectangle that lines up with the axes.
-  corners = if points is [one, other] { rectangle(one, other) } else { points }
+  if points is [one, other] { rectangle(one, other) } else { points }
+}
+
+fn outline_of(corners: [Point]) -> Polygon {
   Polygon(corners) catch flaw { fail error(flaw.message) }
 }
 
