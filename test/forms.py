@@ -116,6 +116,12 @@ compare("two triangles last", few + whole, few + halves, "--whole-cell")
 compare("two triangles first", few + whole, halves + few, "--whole-cell")
 compare("32 triangles among leaves", mesh, shuffled(rng, few + mesh), "--whole-cell")
 
+short = [(800, rectangle(-2000, -2000, 700, 2000))]
+compare("a roof last", whole + leaves, leaves + whole)
+compare("a roof's two triangles last", whole + leaves, leaves + halves)
+compare("a low roof last", whole + leaves, leaves + [(300, roof)])
+compare("a roof that leaves a strip open last", short + leaves, leaves + short)
+
 # However a roof is cut up, and wherever its parts are listed, it's about as quick as a whole one
 # that's listed first. It may be on the floor, under or over the leaves, among them or on the light.
 for height in [0, 1, 250, leaves[0][0], leaves[1][0], 700, 999, 1000]:
