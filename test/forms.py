@@ -130,6 +130,15 @@ for height in [0, 1, 250, leaves[0][0], leaves[1][0], 700, 999, 1000]:
     name = f"{len(parts)} parts at height {height}"
     mixed = shuffled(rng, few + parts)
     compare(f"cells under {name}", first + few, mixed, "--whole-cell", light=light)
+    compare(f"centers under {name}", first + leaves, shuffled(rng, leaves + parts), light=light)
+
+# That holds too when the roof leaves some of the light open.
+for height in [300, leaves[0][0], 900]:
+    edge = height * 3 // 4
+    outline = [(-2000, -2000), (edge, -2000), (edge + rng.randint(0, 200), 2000), (-2000, 2000)]
+    parts = at_height(height, draw_parts(rng, outline))
+    name = f"a strip beside {len(parts)} parts at height {height}"
+    compare(name, [(height, outline)] + leaves, leaves + shuffled(rng, parts), size=8)
 
 square, kite = rectangle(-640, -640, 640, 640), [(0, -640), (320, 0), (0, 384), (-320, 0)]
 for name, plain, corners in [
