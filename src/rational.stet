@@ -202,3 +202,72 @@ pub proof fn sums_keep_order(a: Rational, b: Rational, c: Rational, d: Rational)
   plus_keeps_order(a, b, c)
   plus_keeps_order(c, d, b)
 }
+
+// The value in whole ticks, of which this many make one.
+pub spec fn Rational.ticks(self, scale: Int) -> Int {
+  opaque
+  (@top * scale).floor_div(@bottom)
+}
+
+// At this scale, x and y are at least 100 ticks apart unless they're equal.
+pub spec fn scale_for(x: Rational, y: Rational) -> Int {
+  opaque
+
+  claim result > 0
+
+  100 * x.bottom * y.bottom
+}
+
+// This lets the prover compare x and y by adding whole numbers, in any order and grouping. Each sum
+// that it uses is a tick off at most, and a few dozen of those can't hide a real difference.
+pub proof fn compare_sums(x: Rational, y: Rational) {
+  spec scale = scale_for(x, y)
+  claim every a: Rational {
+    every b: Rational {
+      0 <= a.plus(b).ticks(scale) - a.ticks(scale) - b.ticks(scale) <= 1
+    }
+  } by {
+    ticks_add_up(a, b, scale)
+  }
+
+  claim zero().ticks(scale) == 0
+  claim x == y or x.is_below(y) or y.is_below(x)
+  claim if x.is_below(y) { x.ticks(scale) + 100 <= y.ticks(scale) }
+  claim if y.is_below(x) { y.ticks(scale) + 100 <= x.ticks(scale) }
+
+  order_is_total(x, y)
+  prove x.ticks(scale) == 100 * x.top * y.bottom
+  prove y.ticks(scale) == 100 * y.top * x.bottom
+}
+
+proof fn ticks_add_up(x: Rational, y: Rational, scale: Int) {
+  claim 0 <= x.plus(y).ticks(scale) - x.ticks(scale) - y.ticks(scale) <= 1
+
+  (sum, ticks) = (x.plus(y), x.ticks(scale) + y.ticks(scale))
+  (top, bottom) = ((x.top * y.bottom + y.top * x.bottom) * scale, x.bottom * y.bottom)
+  prove x.ticks(scale) * x.bottom <= x.top * scale < (x.ticks(scale) + 1) * x.bottom
+  prove y.ticks(scale) * y.bottom <= y.top * scale < (y.ticks(scale) + 1) * y.bottom
+  prove ticks * bottom <= top < (ticks + 2) * bottom
+  prove ticks <= top.floor_div(bottom) < ticks + 2
+  prove sum.top * scale * bottom == top * sum.bottom
+  floors_are_ordered(top, bottom, sum.top * scale, sum.bottom)
+  floors_are_ordered(sum.top * scale, sum.bottom, top, bottom)
+}
+
+pub proof fn order_is_total(x: Rational, y: Rational) {
+  claim (x == y or x.is_below(y)) == not y.is_below(x)
+
+  if x.top * y.bottom == y.top * x.bottom {
+    lowest_terms_are_unique(x.top, x.bottom, y.top, y.bottom)
+  }
+}
+
+pub proof fn sums_stay_at_most(a: Rational, b: Rational, c: Rational, d: Rational) {
+  require not b.is_below(a), not d.is_below(c)
+  claim not b.plus(d).is_below(a.plus(c))
+
+  order_is_total(a, b)
+  order_is_total(c, d)
+  sums_keep_order(a, b, c, d)
+  order_is_total(a.plus(c), b.plus(d))
+}
