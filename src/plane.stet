@@ -3,7 +3,7 @@ import ./fraction { Fraction }
 import ./rational { Rational, ratio }
 import ./whole { Whole }
 
-part proofs/plane, proofs/spots, proofs/triangles
+part proofs/plane, proofs/spots
 
 // The point (x / w, y / w). With one denominator that's never reduced, geometry needs no division.
 pub type Point { pub readonly x: Whole, pub readonly y: Whole, pub readonly w: Whole }

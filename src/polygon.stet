@@ -1,9 +1,10 @@
 // Convex polygons, and the area that they enclose.
 import ./fraction { Fraction }
-import ./plane { Line, Point, turn }
+import ./plane { Boundary, Line, Point, Spot, turn }
 import ./rational { Rational }
+import ./zone as zones { Zone }
 
-part proofs/polygon, proofs/convex, proofs/area, proofs/pieces
+part proofs/polygon, proofs/convex, proofs/triangles, proofs/area, proofs/pieces
 
 // Each corner keeps the line of the edge that leaves it. A cut then makes its new corners from two
 // of the scene's own lines, so the numbers don't grow however often a polygon is cut.
@@ -271,6 +272,25 @@ pub spec fn Polygon.measure(self) -> Rational {
 pub spec fn total_measure(pieces: [Polygon]) -> Rational {
   last = pieces.last() else return rational.zero()
   total_measure(pieces[..pieces.size - 1]).plus(last.measure())
+}
+
+// The shoelace formula, for just the area that's in a zone.
+pub spec fn shoelace_in(zone: Zone, corners: [Corner], end: Point) -> Rational {
+  claim if zone is :everything { result == shoelace(corners, end) }
+
+  last = corners.last() else return rational.zero()
+  proof plane.spots_stand_for_points(last.point, end, end)
+  shoelace_in(zone, corners[..corners.size - 1], last.point)
+    .plus(zone.swept(last.point.spot(), end.spot()))
+}
+
+// The area of the polygon's part of a zone.
+pub spec fn Polygon.measure_in(self, zone: Zone) -> Rational {
+  opaque
+
+  claim if zone is :everything { result == @measure() }
+
+  shoelace_in(zone, @corners, @corners[0].point)
 }
 
 // Whether the pieces are just as they were, or else have less area.

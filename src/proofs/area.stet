@@ -2,48 +2,36 @@
 part of polygon
 
 // The area of the triangles that the apex makes with each edge of a path.
-spec fn fan(apex: Point, corners: [Corner], end: Point) -> Rational {
+spec fn fan(zone: Zone, apex: Point, corners: [Corner], end: Point) -> Rational {
   last = corners.last() else return rational.zero()
-  fan(apex, corners[..corners.size - 1], last.point).plus(plane.triangle(apex, last.point, end))
+  fan(zone, apex, corners[..corners.size - 1], last.point)
+    .plus(triangle(zone, apex, last.point, end))
 }
 
 // Moving the apex from the origin makes a difference only at a path's two ends.
-proof fn fan_differs_at_ends(apex: Point, corners: [Corner], end: Point) {
+proof fn fan_differs_at_ends(zone: Zone, apex: Point, corners: [Corner], end: Point) {
   spec first = if corners.size == 0 { end } else { corners[0].point }
-  claim plane.swept(apex, first).plus(shoelace(corners, end))
-    == fan(apex, corners, end).plus(plane.swept(apex, end))
+  spec direct = swept(zone, apex, first).plus(shoelace_in(zone, corners, end))
+  spec fanned = fan(zone, apex, corners, end).plus(swept(zone, apex, end))
+  claim direct == fanned
 
   if corners.last() is some(last) {
-    (path, point) = (corners[..corners.size - 1], last.point)
-    fan_differs_at_ends(apex, path, point)
-    plane.detour_sweeps_triangle(apex, point, end)
-    rational.plus_associates(
-      plane.swept(apex, first),
-      shoelace(path, point),
-      plane.swept(point, end),
-    )
-    rational.plus_associates(
-      fan(apex, path, point),
-      plane.swept(apex, point),
-      plane.swept(point, end),
-    )
-    rational.plus_associates(
-      fan(apex, path, point),
-      plane.triangle(apex, point, end),
-      plane.swept(apex, end),
-    )
+    fan_differs_at_ends(zone, apex, corners[..corners.size - 1], last.point)
+    zones.return_sweeps_nothing(zone, apex.spot(), end.spot())
   }
+
+  rational.compare_sums(direct, fanned)
 }
 
-proof fn any_apex_gives_area(polygon: Polygon, apex: Point) {
+proof fn any_apex_gives_area(zone: Zone, polygon: Polygon, apex: Point) {
   spec first = polygon.corners[0].point
-  claim polygon.measure() == fan(apex, polygon.corners, first)
+  claim polygon.measure_in(zone) == fan(zone, apex, polygon.corners, first)
 
-  fan_differs_at_ends(apex, polygon.corners, first)
+  fan_differs_at_ends(zone, apex, polygon.corners, first)
   rational.plus_cancels(
-    shoelace(polygon.corners, first),
-    fan(apex, polygon.corners, first),
-    plane.swept(apex, first),
+    shoelace_in(zone, polygon.corners, first),
+    fan(zone, apex, polygon.corners, first),
+    swept(zone, apex, first),
   )
 }
 
@@ -53,16 +41,21 @@ proof fn fan_is_positive(apex: Point, corners: [Corner], end: Point, base: Int) 
     turn(corner.point, edge_end(corners, index, end), apex) >= 0
   }
 
-  claim fan(apex, corners, end).top >= 0
+  claim fan(:everything, apex, corners, end).top >= 0
   claim if 0 <= base < corners.size
       and turn(corners[base].point, edge_end(corners, base, end), apex) > 0 {
-    fan(apex, corners, end).top > 0
+    fan(:everything, apex, corners, end).top > 0
   }
 
   if corners.last() is some(last) {
     path = corners[..corners.size - 1]
     fan_is_positive(apex, path, last.point, base)
-    rational.plus_keeps_sign(fan(apex, path, last.point), plane.triangle(apex, last.point, end))
+    plane.spots_stand_for_points(last.point, end, apex)
+    plane.wedges_add_up(apex.spot(), last.point.spot(), end.spot())
+    rational.plus_keeps_sign(
+      fan(:everything, apex, path, last.point),
+      triangle(:everything, apex, last.point, end),
+    )
   }
 }
 
@@ -78,30 +71,30 @@ pub proof fn area_is_positive(polygon: Polygon) {
     plane.inner_side_is_left(corners[base].onward, corners[base].point, polygon.end_of(base), apex)
     edges_face_inward(polygon, apex)
     prove polygon.covers(apex)
-    any_apex_gives_area(polygon, apex)
+    any_apex_gives_area(:everything, polygon, apex)
     fan_is_positive(apex, corners, corners[0].point, base)
   }
 }
 
 // The part of a fan that's inside the line, for this many edges from the polygon's first corner.
-spec fn inner_fan(polygon: Polygon, line: Line, apex: Point, edges: Int) -> Rational {
+spec fn inner_fan(zone: Zone, polygon: Polygon, line: Line, apex: Point, edges: Int) -> Rational {
   if not (0 < edges <= 2 * polygon.corners.size) { return rational.zero() }
-  inner_fan(polygon, line, apex, edges - 1)
-    .plus(inner_blade(polygon, line, apex, polygon.wrapped(edges - 1)))
+  inner_fan(zone, polygon, line, apex, edges - 1)
+    .plus(inner_blade(zone, polygon, line, apex, polygon.wrapped(edges - 1)))
 }
 
-spec fn inner_blade(polygon: Polygon, line: Line, apex: Point, index: Int) -> Rational {
+spec fn inner_blade(zone: Zone, polygon: Polygon, line: Line, apex: Point, index: Int) -> Rational {
   require 0 <= index < polygon.corners.size
 
-  plane.inner_triangle(line, apex, polygon.corners[index].point, polygon.end_of(index))
+  inner_triangle(zone, line, apex, polygon.corners[index].point, polygon.end_of(index))
 }
 
 // The fan of the edges that a clip has finished.
-spec fn kept_fan(line: Line, apex: Point, kept: [Corner], end: Point) -> Rational {
+spec fn kept_fan(zone: Zone, line: Line, apex: Point, kept: [Corner], end: Point) -> Rational {
   if line.at(end) < 0 and kept.last() is some(last) {
-    fan(apex, kept[..kept.size - 1], last.point)
+    fan(zone, apex, kept[..kept.size - 1], last.point)
   } else {
-    fan(apex, kept, end)
+    fan(zone, apex, kept, end)
   }
 }
 
@@ -116,15 +109,18 @@ spec fn is_measured_so_far(
   end: Point,
 ) -> Bool {
   opaque
-  every apex: Point {
-    if line.at(apex) == 0 {
-      inner_fan(polygon, line, apex, start).plus(kept_fan(line, apex, kept, end))
-        == inner_fan(polygon, line, apex, start + steps)
+  every zone: Zone {
+    every apex: Point {
+      if line.at(apex) == 0 {
+        inner_fan(zone, polygon, line, apex, start).plus(kept_fan(zone, line, apex, kept, end))
+          == inner_fan(zone, polygon, line, apex, start + steps)
+      }
     }
   }
 }
 
 proof fn step_keeps_inner_triangle(
+  zone: Zone,
   line: Line,
   apex: Point,
   corner: Corner,
@@ -135,12 +131,14 @@ proof fn step_keeps_inner_triangle(
   require is_step(line, corner, end, before, kept), corner.onward.runs(corner.point, end)
   require line.at(apex) == 0, not line.is_everywhere()
   require line.at(corner.point) >= 0 or (before.last() is some(exit) and line.at(exit.point) == 0)
-  claim kept_fan(line, apex, kept, end) == kept_fan(line, apex, before, corner.point)
-    .plus(plane.inner_triangle(line, apex, corner.point, end))
+  claim kept_fan(zone, line, apex, kept, end)
+    == kept_fan(zone, line, apex, before, corner.point)
+      .plus(inner_triangle(zone, line, apex, corner.point, end))
 
-  so_far = kept_fan(line, apex, before, corner.point)
+  so_far = kept_fan(zone, line, apex, before, corner.point)
   if line.crosses(corner.onward, corner.point, end) {
-    plane.crossing_ends_inner_triangle(
+    crossing_ends_inner_triangle(
+      zone,
       line,
       corner.onward,
       apex,
@@ -153,8 +151,8 @@ proof fn step_keeps_inner_triangle(
   if line.at(corner.point) < 0 and line.at(end) >= 0 {
     exit = before[before.size - 1].point
     entry = if line.at(end) == 0 { end } else { kept[kept.size - 1].point }
-    plane.triangle_is_flat(line, apex, exit, entry)
-    rational.zero_adds_nothing(so_far, plane.triangle(apex, exit, entry))
+    zones.triangle_is_flat(zone, line.boundary(), apex.spot(), exit.spot(), entry.spot())
+    rational.zero_adds_nothing(so_far, triangle(zone, apex, exit, entry))
   }
 }
 
@@ -178,35 +176,43 @@ proof fn step_is_measured(
 
   (corner, end) = (polygon.corners[index], polygon.end_of(index))
   edge_bounds_polygon(polygon, index)
-  prove every apex: Point {
-    if line.at(apex) == 0 {
-      inner_fan(polygon, line, apex, start).plus(kept_fan(line, apex, kept, end))
-        == inner_fan(polygon, line, apex, start + steps + 1)
+  prove every zone: Zone {
+    every apex: Point {
+      if line.at(apex) == 0 {
+        inner_fan(zone, polygon, line, apex, start).plus(kept_fan(zone, line, apex, kept, end))
+          == inner_fan(zone, polygon, line, apex, start + steps + 1)
+      }
     }
   } by {
-    step_keeps_inner_triangle(line, apex, corner, end, before, kept)
+    step_keeps_inner_triangle(zone, line, apex, corner, end, before, kept)
     rational.plus_associates(
-      inner_fan(polygon, line, apex, start),
-      kept_fan(line, apex, before, corner.point),
-      inner_blade(polygon, line, apex, index),
+      inner_fan(zone, polygon, line, apex, start),
+      kept_fan(zone, line, apex, before, corner.point),
+      inner_blade(zone, polygon, line, apex, index),
     )
   }
 }
 
-proof fn second_lap_repeats_first(polygon: Polygon, line: Line, apex: Point, edges: Int) {
-  spec lap = inner_fan(polygon, line, apex, polygon.corners.size)
+proof fn second_lap_repeats_first(
+  zone: Zone,
+  polygon: Polygon,
+  line: Line,
+  apex: Point,
+  edges: Int,
+) {
+  spec lap = inner_fan(zone, polygon, line, apex, polygon.corners.size)
 
   require 0 <= edges <= polygon.corners.size
 
-  claim inner_fan(polygon, line, apex, edges + polygon.corners.size)
-    == lap.plus(inner_fan(polygon, line, apex, edges))
+  claim inner_fan(zone, polygon, line, apex, edges + polygon.corners.size)
+    == lap.plus(inner_fan(zone, polygon, line, apex, edges))
 
   if edges > 0 {
-    second_lap_repeats_first(polygon, line, apex, edges - 1)
+    second_lap_repeats_first(zone, polygon, line, apex, edges - 1)
     rational.plus_associates(
       lap,
-      inner_fan(polygon, line, apex, edges - 1),
-      inner_blade(polygon, line, apex, edges - 1),
+      inner_fan(zone, polygon, line, apex, edges - 1),
+      inner_blade(zone, polygon, line, apex, edges - 1),
     )
   }
 }
@@ -216,9 +222,11 @@ proof fn second_lap_repeats_first(polygon: Polygon, line: Line, apex: Point, edg
 spec fn has_inner_area(part: Polygon, polygon: Polygon, line: Line) -> Bool {
   opaque
   (are_within(polygon.corners, line) or any corner in part.corners { line.at(corner.point) == 0 })
-    and every apex: Point {
-      if line.at(apex) == 0 {
-        part.measure() == inner_fan(polygon, line, apex, polygon.corners.size)
+    and every zone: Zone {
+      every apex: Point {
+        if line.at(apex) == 0 {
+          part.measure_in(zone) == inner_fan(zone, polygon, line, apex, polygon.corners.size)
+        }
       }
     }
 }
@@ -232,29 +240,42 @@ proof fn part_is_measured(polygon: Polygon, line: Line, start: Int, part: Polygo
 
   claim has_inner_area(part, polygon, line)
 
-  prove every apex: Point {
-    if line.at(apex) == 0 { part.measure() == inner_fan(polygon, line, apex, size) }
+  prove every zone: Zone {
+    every apex: Point {
+      if line.at(apex) == 0 {
+        part.measure_in(zone) == inner_fan(zone, polygon, line, apex, size)
+      }
+    }
   } by {
-    any_apex_gives_area(part, apex)
-    second_lap_repeats_first(polygon, line, apex, start)
+    any_apex_gives_area(zone, part, apex)
+    second_lap_repeats_first(zone, polygon, line, apex, start)
     rational.plus_cancels(
-      part.measure(),
-      inner_fan(polygon, line, apex, size),
-      inner_fan(polygon, line, apex, start),
+      part.measure_in(zone),
+      inner_fan(zone, polygon, line, apex, size),
+      inner_fan(zone, polygon, line, apex, start),
     )
   }
 }
 
-proof fn sides_share_fan(polygon: Polygon, line: Line, flipped: Line, apex: Point, edges: Int) {
+proof fn sides_share_fan(
+  zone: Zone,
+  polygon: Polygon,
+  line: Line,
+  flipped: Line,
+  apex: Point,
+  edges: Int,
+) {
   require every point: Point { flipped.at(point) == -line.at(point) }
   require line.at(apex) == 0, not line.is_everywhere(), 0 <= edges <= polygon.corners.size
-  claim inner_fan(polygon, line, apex, edges).plus(inner_fan(polygon, flipped, apex, edges))
-    == fan(apex, polygon.corners[..edges], polygon.end_of(edges - 1))
+  claim inner_fan(zone, polygon, line, apex, edges)
+      .plus(inner_fan(zone, polygon, flipped, apex, edges))
+    == fan(zone, apex, polygon.corners[..edges], polygon.end_of(edges - 1))
 
   if edges > 0 {
     index = edges - 1
-    sides_share_fan(polygon, line, flipped, apex, index)
-    plane.sides_share_triangle(
+    sides_share_fan(zone, polygon, line, flipped, apex, index)
+    sides_share_triangle(
+      zone,
       line,
       flipped,
       apex,
@@ -262,10 +283,10 @@ proof fn sides_share_fan(polygon: Polygon, line: Line, flipped: Line, apex: Poin
       polygon.end_of(index),
     )
     rational.pairs_regroup(
-      inner_fan(polygon, line, apex, index),
-      inner_blade(polygon, line, apex, index),
-      inner_fan(polygon, flipped, apex, index),
-      inner_blade(polygon, flipped, apex, index),
+      inner_fan(zone, polygon, line, apex, index),
+      inner_blade(zone, polygon, line, apex, index),
+      inner_fan(zone, polygon, flipped, apex, index),
+      inner_blade(zone, polygon, flipped, apex, index),
     )
   }
 }
@@ -280,14 +301,30 @@ proof fn parts_add_up(
   require every point: Point { flipped.at(point) == -line.at(point) }
   require reaches_inside(polygon.corners, flipped)
   require has_inner_area(inside, polygon, line), has_inner_area(outside, polygon, flipped)
+  claim is_shared_out(polygon, inside, outside)
   claim outside.measure().plus(inside.measure()) == polygon.measure()
 
   unfold has_inner_area(inside, polygon, line)
   unfold has_inner_area(outside, polygon, flipped)
-  rational.plus_commutes(inside.measure(), outside.measure())
   if inside.corners.find_where(corner => line.at(corner.point) == 0) is some(index) {
     apex = inside.corners[index].point
-    any_apex_gives_area(polygon, apex)
-    sides_share_fan(polygon, line, flipped, apex, polygon.corners.size)
+    prove every zone: Zone {
+      outside.measure_in(zone).plus(inside.measure_in(zone)) == polygon.measure_in(zone)
+    } by {
+      rational.plus_commutes(inside.measure_in(zone), outside.measure_in(zone))
+      any_apex_gives_area(zone, polygon, apex)
+      sides_share_fan(zone, polygon, line, flipped, apex, polygon.corners.size)
+    }
+  }
+
+  prove outside.measure_in(:everything).plus(inside.measure_in(:everything))
+    == polygon.measure_in(:everything)
+}
+
+// Whether two parts have the polygon's area between them, in any zone.
+spec fn is_shared_out(polygon: Polygon, inside: Polygon, outside: Polygon) -> Bool {
+  opaque
+  every zone: Zone {
+    outside.measure_in(zone).plus(inside.measure_in(zone)) == polygon.measure_in(zone)
   }
 }

@@ -74,10 +74,6 @@ proof fn blend_is_between(
   require scale > 0, from_weight > 0, to_weight > 0
   require is_blend(middle, scale, from, from_weight, to, to_weight)
   claim is_between(from, middle, to)
-  claim every apex: Point {
-    scale * turn(from, middle, apex) == to_weight * turn(from, to, apex)
-      and scale * turn(middle, to, apex) == from_weight * turn(from, to, apex)
-  }
 
   prove every line: Line {
     scale * line.at(middle) == from_weight * line.at(from) + to_weight * line.at(to)
@@ -92,20 +88,12 @@ proof fn blend_is_between(
   }
 }
 
-// Whether `middle` divides an edge's turn about the apex as the line divides the edge.
-spec fn splits_turn(line: Line, from: Point, middle: Point, to: Point, apex: Point) -> Bool {
-  full = middle.w.value() * turn(from, to, apex)
-  depth(line, from, to) * turn(from, middle, apex) == line.at(from) * full
-    and depth(line, to, from) * turn(middle, to, apex) == line.at(to) * full
-}
-
 // Two lines that aren't parallel share just one point, so it's the blend of the edge's ends that's
 // on both.
 pub proof fn crossing_is_between(line: Line, carrier: Line, from: Point, middle: Point, to: Point) {
   require line.crosses(carrier, from, to), not are_parallel(carrier, line)
   require line.at(middle) == 0, carrier.at(middle) == 0
   claim is_between(from, middle, to)
-  claim every apex: Point { splits_turn(line, from, middle, to, apex) }
 
   sign = if line.at(from) > 0 { 1 } else { -1 }
   from_weight = -sign * line.at(to) * middle.w.value()

@@ -1,65 +1,28 @@
 // The facts about triangles that the proofs about areas rest on.
-part of plane
+part of polygon
 
-// The signed area of a triangle.
-pub spec fn triangle(apex: Point, from: Point, to: Point) -> Rational {
-  opaque
-
-  claim result.top.sign() == turn(from, to, apex).sign()
-
-  ratio(turn(from, to, apex), turn_per_area(apex, from, to))
+// The signed area of the zone's part of a triangle.
+spec fn triangle(zone: Zone, apex: Point, from: Point, to: Point) -> Rational {
+  zone.triangle(apex.spot(), from.spot(), to.spot())
 }
 
-spec fn turn_per_area(apex: Point, from: Point, to: Point) -> Int {
-  claim result > 0
-
-  2 * apex.w.value() * from.w.value() * to.w.value()
-}
-
-spec fn cross(from: Point, to: Point) -> Int {
-  from.x.value() * to.y.value() - from.y.value() * to.x.value()
-}
-
-// A triangle's area is what a detour by one of its corners adds to the area that's swept.
-pub proof fn detour_sweeps_triangle(apex: Point, from: Point, to: Point) {
-  claim swept(apex, from).plus(swept(from, to)) == triangle(apex, from, to).plus(swept(apex, to))
-
-  (a, f, t) = (apex.w.value(), from.w.value(), to.w.value())
-  unit = turn_per_area(apex, from, to)
-  rational.ratios_are_equal(cross(apex, from), 2 * a * f, cross(apex, from) * t, unit)
-  rational.ratios_are_equal(cross(from, to), 2 * f * t, cross(from, to) * a, unit)
-  rational.ratios_are_equal(cross(apex, to), 2 * a * t, cross(apex, to) * f, unit)
-  rational.tops_add(cross(apex, from) * t, cross(from, to) * a, unit)
-  rational.tops_add(turn(from, to, apex), cross(apex, to) * f, unit)
-  prove cross(apex, from) * t + cross(from, to) * a == turn(from, to, apex) + cross(apex, to) * f
-}
+spec fn swept(zone: Zone, from: Point, to: Point) -> Rational { zone.swept(from.spot(), to.spot()) }
 
 // The triangle that the apex makes with the part of an edge that's inside the line.
-pub spec fn inner_triangle(line: Line, apex: Point, from: Point, to: Point) -> Rational {
+spec fn inner_triangle(zone: Zone, line: Line, apex: Point, from: Point, to: Point) -> Rational {
   opaque
-  if line.at(from) >= 0 and line.at(to) >= 0 { return triangle(apex, from, to) }
+  if line.at(from) >= 0 and line.at(to) >= 0 { return triangle(zone, apex, from, to) }
   if line.at(from) <= 0 and line.at(to) <= 0 { return rational.zero() }
-  (inner, outer) = if line.at(from) > 0 { (from, to) } else { (to, from) }
-  ratio(
-    turn(from, to, apex) * line.at(inner) * outer.w.value(),
-    turn_per_area(apex, from, to) * depth(line, inner, outer),
-  )
-}
-
-// Three points on a line enclose no area, unless every point is on that line.
-pub proof fn triangle_is_flat(line: Line, apex: Point, from: Point, to: Point) {
-  require line.at(apex) == 0, line.at(from) == 0, line.at(to) == 0, not line.is_everywhere()
-  claim triangle(apex, from, to).top == 0
-
-  prove every point: Point {
-    turn(from, to, apex) * line.at(point)
-      == turn(from, to, point) * line.at(apex)
-        + turn(to, apex, point) * line.at(from)
-        + turn(apex, from, point) * line.at(to)
+  cut = line.boundary().cut(from.spot(), to.spot())
+  if line.at(from) > 0 {
+    zone.triangle(apex.spot(), from.spot(), cut)
+  } else {
+    zone.triangle(apex.spot(), cut, to.spot())
   }
 }
 
-pub proof fn crossing_ends_inner_triangle(
+proof fn crossing_ends_inner_triangle(
+  zone: Zone,
   line: Line,
   carrier: Line,
   apex: Point,
@@ -68,65 +31,86 @@ pub proof fn crossing_ends_inner_triangle(
   to: Point,
 ) {
   require line.crosses(carrier, from, to), carrier.runs(from, to)
-  require line.at(middle) == 0, carrier.at(middle) == 0
-  claim inner_triangle(line, apex, from, to)
-    == if line.at(from) > 0 { triangle(apex, from, middle) } else { triangle(apex, middle, to) }
+  require line.at(apex) == 0, line.at(middle) == 0, carrier.at(middle) == 0
+  claim inner_triangle(zone, line, apex, from, to)
+    == if line.at(from) > 0 {
+      triangle(zone, apex, from, middle)
+    } else {
+      triangle(zone, apex, middle, to)
+    }
 
-  parts_run_forward(line, carrier, from, middle, to)
-  crossing_is_between(line, carrier, from, middle, to)
-  prove splits_turn(line, from, middle, to, apex)
-  (full, unit) = (turn(from, to, apex), turn_per_area(apex, from, to))
-  if line.at(from) > 0 {
-    rational.ratios_are_equal(
-      full * line.at(from) * to.w.value(),
-      unit * depth(line, from, to),
-      turn(from, middle, apex),
-      turn_per_area(apex, from, middle),
-    )
-  } else {
-    rational.ratios_are_equal(
-      full * line.at(to) * from.w.value(),
-      unit * depth(line, to, from),
-      turn(middle, to, apex),
-      turn_per_area(apex, middle, to),
-    )
+  prove not carrier.boundary().is_everywhere()
+
+  any_cut_will_do(
+    zone,
+    line.boundary(),
+    carrier.boundary(),
+    apex.spot(),
+    from.spot(),
+    middle.spot(),
+    to.spot(),
+  )
+}
+
+// Any spot that's on both an edge's carrier and the border can stand for the cut.
+proof fn any_cut_will_do(
+  zone: Zone,
+  border: Boundary,
+  carrier: Boundary,
+  apex: Spot,
+  from: Spot,
+  middle: Spot,
+  to: Spot,
+) {
+  spec cut = border.cut(from, to)
+
+  require border.on(from).sign() != border.on(to).sign(), carrier.carries(from, middle, to)
+  require border.on(apex) == 0, border.on(middle) == 0
+
+  claim zone.triangle(apex, from, cut) == zone.triangle(apex, from, middle) by {
+    rational.compare_sums(zone.triangle(apex, from, cut), zone.triangle(apex, from, middle))
   }
+
+  claim zone.triangle(apex, cut, to) == zone.triangle(apex, middle, to) by {
+    rational.compare_sums(zone.triangle(apex, cut, to), zone.triangle(apex, middle, to))
+  }
+
+  zones.steps_add_up(zone, carrier, from, middle, cut)
+  zones.steps_add_up(zone, border, middle, cut, apex)
+  zones.steps_add_up(zone, border, apex, middle, cut)
+  zones.steps_add_up(zone, carrier, middle, cut, to)
 }
 
 // The two sides of a line share out each triangle whose apex is on it.
-pub proof fn sides_share_triangle(line: Line, flipped: Line, apex: Point, from: Point, to: Point) {
-  require flipped.at(from) == -line.at(from), flipped.at(to) == -line.at(to)
-  require line.at(apex) == 0, not line.is_everywhere()
-  claim inner_triangle(line, apex, from, to).plus(inner_triangle(flipped, apex, from, to))
-    == triangle(apex, from, to)
-
-  (inside, outside) =
-    (inner_triangle(line, apex, from, to), inner_triangle(flipped, apex, from, to))
-  (full, unit) = (turn(from, to, apex), turn_per_area(apex, from, to))
-  if line.at(from) == 0 and line.at(to) == 0 { triangle_is_flat(line, apex, from, to) }
-  if inside.top == 0 { rational.zero_adds_nothing(outside, inside) }
-  if line.at(from) > 0 > line.at(to) { shares_add_up(line, flipped, from, to, full, unit) }
-  if line.at(to) > 0 > line.at(from) { shares_add_up(line, flipped, to, from, full, unit) }
-}
-
-proof fn shares_add_up(
+proof fn sides_share_triangle(
+  zone: Zone,
   line: Line,
   flipped: Line,
-  inner: Point,
-  outer: Point,
-  top: Int,
-  bottom: Int,
+  apex: Point,
+  from: Point,
+  to: Point,
 ) {
-  spec inside = top * line.at(inner) * outer.w.value()
-  spec outside = top * flipped.at(outer) * inner.w.value()
-  spec unit = bottom * depth(line, inner, outer)
+  spec shares =
+    inner_triangle(zone, line, apex, from, to).plus(inner_triangle(zone, flipped, apex, from, to))
 
-  require flipped.at(inner) == -line.at(inner), flipped.at(outer) == -line.at(outer)
-  require line.at(inner) > 0, line.at(outer) < 0, bottom > 0
+  require flipped.at(from) == -line.at(from), flipped.at(to) == -line.at(to)
+  require line.at(apex) == 0, not line.is_everywhere()
 
-  claim ratio(inside, unit).plus(ratio(outside, bottom * depth(flipped, outer, inner)))
-    == ratio(top, bottom)
+  claim shares == triangle(zone, apex, from, to)
 
-  rational.tops_add(inside, outside, unit)
-  rational.ratios_are_equal(inside + outside, unit, top, bottom)
+  (border, tip, start, end) = (line.boundary(), apex.spot(), from.spot(), to.spot())
+  unfold inner_triangle(zone, line, apex, from, to)
+  unfold inner_triangle(zone, flipped, apex, from, to)
+  if line.at(from) == 0 and line.at(to) == 0 {
+    zones.triangle_is_flat(zone, border, tip, start, end)
+  }
+
+  if line.at(from) < 0 < line.at(to) or line.at(to) < 0 < line.at(from) {
+    cut = border.cut(start, end)
+    prove flipped.boundary().cut(start, end) == cut
+    zones.steps_add_up(zone, plane.carrier_of(start, end, start), start, cut, end)
+    zones.return_sweeps_nothing(zone, cut, tip)
+  }
+
+  rational.compare_sums(shares, triangle(zone, apex, from, to))
 }
