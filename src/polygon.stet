@@ -4,7 +4,7 @@ import ./plane { Boundary, Line, Point, Spot, turn }
 import ./rational { Rational }
 import ./zone as zones { Zone }
 
-part proofs/polygon, proofs/convex, proofs/triangles, proofs/area, proofs/pieces
+part proofs/polygon, proofs/convex, proofs/triangles, proofs/area, proofs/pieces, proofs/remainder
 
 // Each corner keeps the line of the edge that leaves it. A cut then makes its new corners from two
 // of the scene's own lines, so the numbers don't grow however often a polygon is cut.
@@ -293,6 +293,23 @@ pub spec fn Polygon.measure_in(self, zone: Zone) -> Rational {
   shoelace_in(zone, @corners, @corners[0].point)
 }
 
+pub spec fn total_in(zone: Zone, pieces: [Polygon]) -> Rational {
+  claim if zone is :everything { result == total_measure(pieces) }
+
+  last = pieces.last() else return rational.zero()
+  total_in(zone, pieces[..pieces.size - 1]).plus(last.measure_in(zone))
+}
+
+pub spec fn boundaries(edges: [Line]) -> [Boundary] { edges.map(edge => edge.boundary()) }
+
+// Whether, in any zone, what's left has just the area that the pieces had outside the shape.
+pub spec fn has_area_outside(left: [Polygon], pieces: [Polygon], edges: [Line]) -> Bool {
+  opaque
+  every zone: Zone {
+    total_in(zone, left) == total_in(zone.without(boundaries(edges)), pieces)
+  }
+}
+
 // Whether the pieces are just as they were, or else have less area.
 pub spec fn is_same_or_smaller(pieces: [Polygon], before: [Polygon]) -> Bool {
   pieces == before or total_measure(pieces).is_below(total_measure(before))
@@ -326,6 +343,7 @@ pub fn Polygon.leaves(self, line: Line) -> Bool {
 fn Polygon.clip(self, line: Line) -> Polygon? {
   claim (result is not none) == reaches_inside(@corners, line)
   claim if result is some(part) { has_inner_area(part, self, line) }
+  claim if result is some(part) { stays_within(part.corners, @corners, line) }
   claim every point: Point {
     if @is_off_border(point) and line.at(point) != 0 {
       is_kept = @surrounds(point) and line.at(point) > 0
@@ -398,6 +416,10 @@ pub proof fn a_cut_keeps_the_area(
   }
 }
 
+pub spec fn Polygon.is_beyond(self, line: Line) -> Bool {
+  not line.is_everywhere() and not reaches_inside(@corners, line)
+}
+
 // Whether one of a shape's edges has the whole polygon outside it. This is only a quick test, which
 // can be false of a polygon that narrowly misses one of the shape's corners.
 pub fn Polygon.is_clear_of(self, edges: [Line]) -> Bool {
@@ -408,6 +430,9 @@ pub fn Polygon.is_clear_of(self, edges: [Line]) -> Bool {
   }
 
   claim if is_boundless(edges) { not result }
+  claim if result {
+    any edge in edges { @is_beyond(edge) }
+  }
 
   proof inside_is_never_cut_off(self)
   edges.any(edge => not @enters(edge) and @leaves(edge))
@@ -422,13 +447,17 @@ pub fn Polygon.subtract(self, edges: [Line]) -> List<Polygon> {
   }
 
   claim is_same_or_smaller(result, [self])
+  claim has_area_outside(result, [self], edges)
   claim if is_boundless(edges) { result.is_empty() }
 
   var pieces = List<Polygon>(), rest = self
+  proof all_is_rest_at_first(self, edges)
   for done, edge in edges {
     invariant total_measure(pieces).plus(rest.measure()) == @measure()
     invariant is_tiled_so_far(self, edges, done, pieces, rest)
+    invariant is_shared_so_far(self, edges, done, pieces, rest)
 
+    proof uncut_rest_keeps_shares(self, edges, done, pieces, rest)
     flipped = edge.flipped()
     outside = rest.clip(flipped) else continue
 
@@ -437,10 +466,12 @@ pub fn Polygon.subtract(self, edges: [Line]) -> List<Polygon> {
     proof parts_add_up(rest, edge, flipped, inside, outside)
     proof rational.plus_associates(total_measure(pieces), outside.measure(), inside.measure())
     proof cut_keeps_tiling(self, edges, done, pieces, rest, inside, outside)
+    proof cut_keeps_shares(self, edges, done, pieces, rest, inside, outside)
     pieces.push(outside)
     rest = inside
   }
 
+  proof last_rest_is_taken(self, edges, pieces, rest)
   proof a_piece_adds_area(total_measure(pieces), rest)
   pieces
 }
@@ -456,6 +487,7 @@ pub fn subtract_from_each(take pieces: List<Polygon>, edges: [Line]) -> List<Pol
   }
 
   claim is_same_or_smaller(result, old pieces)
+  claim has_area_outside(result, old pieces, edges)
   claim if is_boundless(edges) { result.is_empty() }
 
   var left = List<Polygon>()
@@ -463,12 +495,15 @@ pub fn subtract_from_each(take pieces: List<Polygon>, edges: [Line]) -> List<Pol
     // The pieces that are done have lost the shape's points.
     invariant is_remainder((old pieces)[..done], edges, left)
 
-    // They've gained no area.
+    // They've gained no area, and lost just the shape's.
     invariant is_same_or_smaller(left, (old pieces)[..done])
+    invariant has_area_outside(left, (old pieces)[..done], edges)
 
     spec before = left
+    proof clear_piece_loses_nothing(piece, edges)
     if piece.is_clear_of(edges) { left.push(piece) } else { left.append(piece.subtract(edges)) }
     proof next_piece_adds_no_area(old pieces, done, before, left)
+    proof next_piece_loses_the_shape(old pieces, edges, done, before, left)
     proof next_piece_keeps_tiling(old pieces, edges, done, before, left)
   }
 

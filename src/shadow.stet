@@ -1,9 +1,10 @@
 // How much of the light a point on the floor sees. The floor is at height 0.
 import ./fraction { Fraction }
-import ./plane { Line, Point }
+import ./plane { Boundary, Line, Point, Spot }
 import ./polygon { Polygon, holders, tiles, total_measure }
 import ./rational
 import ./whole { Whole }
+import ./zone as zones { Zone }
 
 part proofs/shadow
 
@@ -84,11 +85,16 @@ fn visible_pieces(light: Light, blockers: [Blocker], sample: Point) -> List<Poly
     }
   }
 
+  // Their area is that of the light's open part, which has nothing to do with how they're cut.
+  claim total_measure(result)
+    == light.outline.measure_in(left_open(:everything, light, blockers, sample))
+
   claim polygon.is_same_or_smaller(result, [light.outline])
   claim if is_covered_on_floor(blockers, sample) { result.is_empty() }
 
   var pieces: List<Polygon> = [light.outline]
   spec uncut = total_measure([light.outline])
+  proof all_is_open_at_first(light, sample)
   for done, blocker in blockers {
     // The pieces are what the sample would see if there were no more blockers.
     invariant every target: Point {
@@ -98,12 +104,14 @@ fn visible_pieces(light: Light, blockers: [Blocker], sample: Point) -> List<Poly
     }
 
     invariant if is_covered_on_floor(blockers[..done], sample) { pieces.is_empty() }
+    invariant has_open_area(pieces, light, blockers[..done], sample)
 
     if blocker.height.sign() < 0 or blocker.height.compare(light.height) > 0 { continue }
     edges = project_outline(blocker, light, sample)
-    spec before = total_measure(pieces)
+    spec before = pieces
     if not light.outline.is_clear_of(edges) { pieces = polygon.subtract_from_each(pieces, edges) }
-    proof rational.order_is_transitive(total_measure(pieces), before, uncut)
+    proof rational.order_is_transitive(total_measure(pieces), total_measure(before), uncut)
+    proof next_blocker_takes_its_area(light, blockers, done, sample, edges, before, pieces)
   }
 
   pieces
@@ -143,29 +151,83 @@ pub proof fn blockers_out_of_reach_do_nothing(
       and visible_fraction(light, other, sample) returns second {
     first.value() == second.value()
   } by {
-    runs_agree(light, one, one.size, other, other.size, sample)
+    prove every blocker in one {
+      in_reach(one, light).has(blocker) == is_in_reach(blocker, light)
+    }
+
+    prove every blocker in other {
+      in_reach(other, light).has(blocker) == is_in_reach(blocker, light)
+    }
+
+    order_does_nothing(light, one, other, sample)
   }
 }
 
-// Listing more blockers after the others never raises the fraction.
-pub proof fn later_blockers_never_brighten(
+// More blockers, in any order, never raise the fraction.
+pub proof fn more_blockers_never_raise_the_fraction(
   light: Light,
   fewer: [Blocker],
   more: [Blocker],
   sample: Point,
 ) {
-  require fewer.is_prefix_of(more)
+  require every blocker in fewer { more.has(blocker) or not is_in_reach(blocker, light) }
   claim if visible_fraction(light, fewer, sample) returns before
       and visible_fraction(light, more, sample) returns after {
     after.value() == before.value() or after.value().is_below(before.value())
   } by {
-    longer_run_has_no_more(light, fewer, more, sample)
+    (less, all) =
+      (left_open(:everything, light, more, sample), left_open(:everything, light, fewer, sample))
+    polygon.part_has_no_more(light.outline, less, all)
+    rational.order_is_total(light.outline.measure_in(less), light.outline.measure_in(all))
     rational.over_keeps_order(
-      total_measure(visible_pieces(light, more, sample)),
-      total_measure(visible_pieces(light, fewer, sample)),
+      light.outline.measure_in(less),
+      light.outline.measure_in(all),
       light.outline.measure(),
     )
   }
+}
+
+// Reordering or repeating blockers leaves the fraction as it is.
+pub proof fn order_does_nothing(light: Light, one: [Blocker], other: [Blocker], sample: Point) {
+  require every blocker in one { other.has(blocker) or not is_in_reach(blocker, light) }
+  require every blocker in other { one.has(blocker) or not is_in_reach(blocker, light) }
+  claim if visible_fraction(light, one, sample) returns first
+      and visible_fraction(light, other, sample) returns second {
+    first.value() == second.value()
+  } by {
+    polygon.same_spots_have_same_area(
+      light.outline,
+      left_open(:everything, light, one, sample),
+      left_open(:everything, light, other, sample),
+    )
+  }
+}
+
+// The part of a zone of the light's plane that no blocker hides from the sample.
+spec fn left_open(zone: Zone, light: Light, blockers: [Blocker], sample: Point) -> Zone {
+  opaque
+
+  claim every spot: Spot {
+    result.has(spot)
+      == (zone.has(spot) and every blocker in blockers { spares(blocker, light, sample, spot) })
+  }
+
+  last = blockers.last() else return zone
+  left = if is_in_reach(last, light) { zone.without(silhouette(last, light, sample)) } else { zone }
+  left_open(left, light, blockers[..blockers.size - 1], sample)
+}
+
+spec fn spares(blocker: Blocker, light: Light, sample: Point, spot: Spot) -> Bool {
+  opaque
+  not is_in_reach(blocker, light)
+    or any edge in silhouette(blocker, light, sample) { edge.on(spot) < 0 }
+}
+
+spec fn silhouette(blocker: Blocker, light: Light, sample: Point) -> [Boundary] {
+  opaque
+  blocker.outline.corners.map(
+    corner => seen_by(sample, corner.onward, blocker.height.value(), light.height.value(), 1)
+  )
 }
 
 pub spec fn in_reach(blockers: [Blocker], light: Light) -> [Blocker] {
@@ -238,6 +300,8 @@ fn project_outline(blocker: Blocker, light: Light, sample: Point) -> List<Line> 
     polygon.is_boundless(result)
   }
 
+  claim polygon.boundaries(result) == silhouette(blocker, light, sample)
+
   proof polygon.edges_face_inward(blocker.outline, sample)
   blocker.outline.corners.map(
     corner => project(corner.onward, blocker.height, light.height, sample)
@@ -272,6 +336,8 @@ pub fn project(edge: Line, height: Whole, light_height: Whole, sample: Point) ->
   claim if height.value() == 0 and light_height.value() > 0 {
     every target: Point { result.at(target).sign() == edge.at(sample).sign() }
   }
+
+  claim result.boundary() == seen_by(sample, edge, height.value(), light_height.value(), 1)
 
   proof rays_start_at_the_sample(edge, light_height.value(), sample)
   scale = height.mul(sample.w)

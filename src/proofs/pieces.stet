@@ -24,18 +24,6 @@ pub proof fn any_piece_has_area(pieces: [Polygon]) {
   }
 }
 
-proof fn totals_join(first: [Polygon], second: [Polygon]) {
-  claim total_measure(first + second) == total_measure(first).plus(total_measure(second))
-
-  if second.last() is some(last) {
-    others = second[..second.size - 1]
-    totals_join(first, others)
-    rational.plus_associates(total_measure(first), total_measure(others), last.measure())
-  } else {
-    rational.zero_adds_nothing(total_measure(first), rational.zero())
-  }
-}
-
 // `before` is what's left of the pieces that are done, and `left` adds what's left of the next.
 proof fn next_piece_adds_no_area(pieces: [Polygon], done: Int, before: [Polygon], left: [Polygon]) {
   require 0 <= done < pieces.size, before.is_prefix_of(left)
@@ -44,7 +32,7 @@ proof fn next_piece_adds_no_area(pieces: [Polygon], done: Int, before: [Polygon]
   claim is_same_or_smaller(left, pieces[..done + 1])
 
   (added, earlier, next) = (left[before.size..], pieces[..done], pieces[done..done + 1])
-  totals_join(before, added)
+  shares_join(:everything, before, added)
   rational.sums_keep_order(
     total_measure(before),
     total_measure(earlier),

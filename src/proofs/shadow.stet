@@ -1,5 +1,4 @@
-// The facts about rays, and about two runs of `visible_pieces`, that the proofs about shadows rest
-// on.
+// The facts about rays, and about the area that's left open, that the proofs about shadows rest on.
 part of shadow
 
 proof fn ray_passes_on_same_side(
@@ -32,7 +31,7 @@ pub spec fn seen_from(
   height: Int,
   light_height: Int,
   sign: Int,
-) -> plane.Boundary {
+) -> Boundary {
   opaque
 
   claim every sample: Point {
@@ -40,7 +39,7 @@ pub spec fn seen_from(
   }
 
   (a, b, w) = (sign * edge.a.value(), sign * edge.b.value(), target.w.value())
-  plane.Boundary {
+  Boundary {
     a: a * (light_height - height) * w,
     b: b * (light_height - height) * w,
     c: height * (a * target.x.value() + b * target.y.value())
@@ -55,7 +54,7 @@ pub spec fn seen_by(
   height: Int,
   light_height: Int,
   sign: Int,
-) -> plane.Boundary {
+) -> Boundary {
   opaque
 
   claim every target: Point {
@@ -68,71 +67,57 @@ pub spec fn seen_by(
   seen_from(sample, edge, light_height - height, light_height, sign)
 }
 
-// Two runs that have met the same blockers within reach have the same pieces.
-proof fn runs_agree(
-  light: Light,
-  one: [Blocker],
-  one_done: Int,
-  other: [Blocker],
-  other_done: Int,
-  sample: Point,
-) {
-  require visible_pieces(light, one, sample) returns _,
-    visible_pieces(light, other, sample) returns _
-  require 0 <= one_done <= one.size, 0 <= other_done <= other.size
-  require in_reach(one[..one_done], light) == in_reach(other[..other_done], light)
-  decreases one_done + other_done
-  claim visible_pieces.given(light, one, sample).after(one_done).pieces
-    == visible_pieces.given(light, other, sample).after(other_done).pieces
+// Whether, in any zone, the pieces have just the light's area that the blockers leave open.
+spec fn has_open_area(pieces: [Polygon], light: Light, blockers: [Blocker], sample: Point) -> Bool {
+  opaque
 
-  if one_done > 0 and not is_in_reach(one[one_done - 1], light) {
-    runs_agree(light, one, one_done - 1, other, other_done, sample)
-    return
+  claim if result {
+    polygon.total_in(:everything, pieces)
+      == light.outline.measure_in(left_open(:everything, light, blockers, sample))
   }
 
-  if other_done > 0 and not is_in_reach(other[other_done - 1], light) {
-    runs_agree(light, one, one_done, other, other_done - 1, sample)
-    return
-  }
-
-  if one_done > 0 and other_done > 0 {
-    prove one[one_done - 1] == other[other_done - 1]
-    runs_agree(light, one, one_done - 1, other, other_done - 1, sample)
+  every zone: Zone {
+    polygon.total_in(zone, pieces)
+      == light.outline.measure_in(left_open(zone, light, blockers, sample))
   }
 }
 
-proof fn run_never_gains_area(
+proof fn all_is_open_at_first(light: Light, sample: Point) {
+  claim has_open_area([light.outline], light, [], sample)
+
+  polygon.one_piece_has_its_share(light.outline)
+}
+
+proof fn next_blocker_takes_its_area(
   light: Light,
   blockers: [Blocker],
+  done: Int,
   sample: Point,
-  from: Int,
-  to: Int,
+  edges: [Line],
+  before: [Polygon],
+  pieces: [Polygon],
 ) {
-  require visible_pieces(light, blockers, sample) returns _, 0 <= from <= to <= blockers.size
-  claim polygon.is_same_or_smaller(
-    visible_pieces.given(light, blockers, sample).after(to).pieces,
-    visible_pieces.given(light, blockers, sample).after(from).pieces,
-  )
+  require 0 <= done < blockers.size, is_in_reach(blockers[done], light)
+  require polygon.boundaries(edges) == silhouette(blockers[done], light, sample)
+  require has_open_area(before, light, blockers[..done], sample)
+  require polygon.has_area_outside(pieces, before, edges)
+    or (pieces == before and any edge in edges { light.outline.is_beyond(edge) })
+  claim has_open_area(pieces, light, blockers[..done + 1], sample)
 
-  if from < to {
-    run_never_gains_area(light, blockers, sample, from, to - 1)
-    rational.order_is_transitive(
-      total_measure(visible_pieces.given(light, blockers, sample).after(to).pieces),
-      total_measure(visible_pieces.given(light, blockers, sample).after(to - 1).pieces),
-      total_measure(visible_pieces.given(light, blockers, sample).after(from).pieces),
-    )
+  prove every zone: Zone {
+    polygon.total_in(zone, pieces)
+      == light.outline.measure_in(left_open(zone, light, blockers[..done + 1], sample))
+  } by {
+    open = left_open(zone.without(polygon.boundaries(edges)), light, blockers[..done], sample)
+    prove open == left_open(zone, light, blockers[..done + 1], sample)
+    if edges.find_where(edge => light.outline.is_beyond(edge)) is some(index) {
+      polygon.spots_are_beyond(light.outline, edges[index])
+      prove polygon.boundaries(edges)[index] == edges[index].boundary()
+      polygon.same_spots_have_same_area(
+        light.outline,
+        open,
+        left_open(zone, light, blockers[..done], sample),
+      )
+    }
   }
-}
-
-proof fn longer_run_has_no_more(light: Light, fewer: [Blocker], more: [Blocker], sample: Point) {
-  require visible_pieces(light, fewer, sample) returns _,
-    visible_pieces(light, more, sample) returns _
-  require fewer.is_prefix_of(more)
-  claim polygon.is_same_or_smaller(
-    visible_pieces(light, more, sample),
-    visible_pieces(light, fewer, sample),
-  )
-
-  runs_agree(light, fewer, fewer.size, more, fewer.size, sample)
-  run_never_gains_area(light, more, sample, fewer.size, more.size)
 }
