@@ -4,6 +4,8 @@ import ./pgm { White }
 import ./shadow
 import ./whole { Whole }
 
+part proofs/judge
+
 // The render shows `level / white` of the light.
 pub data Pixel { level: u16, white: White }
 
@@ -32,12 +34,15 @@ spec fn is_within(pixel: Pixel, visible: Fraction, tolerance: Fraction) -> Bool 
   exact - slack <= pixel.level * visible.bottom() * tolerance.bottom() <= exact + slack
 }
 
+pub spec fn agrees(pixel: Pixel, visible: Fraction, tolerances: Tolerances) -> Bool {
+  is_full = visible.top() == 0 or visible.top() == visible.bottom()
+  is_rounded(pixel, visible)
+    or is_within(pixel, visible, if is_full { tolerances.full } else { tolerances.partial })
+}
+
 // Returns what's wrong with the pixel, or none if it agrees.
 pub fn fault_in(pixel: Pixel, visible: Fraction, tolerances: Tolerances) -> Fault? {
-  spec is_full = visible.top() == 0 or visible.top() == visible.bottom()
-  claim (result is none)
-    == (is_rounded(pixel, visible)
-      or is_within(pixel, visible, if is_full { tolerances.full } else { tolerances.partial }))
+  claim (result is none) == agrees(pixel, visible, tolerances)
 
   // However much noise is allowed, the faintest leak or false shadow is found.
   claim if tolerances.full.top() == 0 {
@@ -68,6 +73,11 @@ pub fn fault_in(pixel: Pixel, visible: Fraction, tolerances: Tolerances) -> Faul
   is_bright = excess.sign() > 0
   error = if is_bright { excess } else { excess.neg() }
   if error.compare(visible.denominator) < 0 { return none }
+  prove is_within(pixel, visible, tolerance)
+      == (error.value() * tolerance.bottom() <= tolerance.top() * scale.value()) by {
+    cases is_bright
+  }
+
   if error.mul(tolerance.denominator).compare(tolerance.numerator.mul(scale)) <= 0 { return none }
   fault_for(region, is_bright)
 }

@@ -76,8 +76,9 @@ fn read_scene(file: cli.File, extent: Extent) -> Scene {
   claim if succeeds { result.extent == extent }
 
   text = io.read_text(file.path()) catch e { fail Failure.bad_input(e.unquoted()) }
-  given = scene.parse(text) catch e { fail Failure.bad_input("{file.text()}: {e.message}") }
-  Scene { ..given, extent }
+  var given = scene.parse(text) catch e { fail Failure.bad_input("{file.text()}: {e.message}") }
+  given.extent = extent
+  given
 }
 
 fn read_render(file: cli.File, given: Scene) -> Picture {

@@ -48,19 +48,27 @@ pub fn disagreement_line(
   places: Places?,
   index: Int,
 ) -> Text {
-  require 0 <= index < scene.grid.size()
-  claim if fits(render, scene) {
-    own_pixel = pixel_at(render, index % scene.grid.columns, index / scene.grid.columns)
-    exact = match scene.extent {
-      :center => shadow.visible_fraction(scene.light, scene.blockers, scene.grid.sample(index))
-      :whole_cell => mean.mean_fraction(scene.light, scene.blockers, scene.grid.cell(index))
-    }
+  spec own_pixel = pixel_at(render, index % scene.grid.columns, index / scene.grid.columns)
 
-    result.is_empty() == (judge.fault_in(own_pixel, exact, tolerances) is none)
+  require 0 <= index < scene.grid.size()
+  claim if fits(render, scene)
+      and scene.extent == :center
+      and shadow.visible_fraction(
+        scene.light,
+        scene.blockers,
+        scene.grid.sample(index),
+      ) returns exact {
+    result.is_empty() == judge.agrees(own_pixel, exact, tolerances)
+  }
+
+  claim if fits(render, scene) and scene.extent == :whole_cell {
+    exact = mean.mean_fraction(scene.light, scene.blockers, scene.grid.cell(index))
+    result.is_empty() == judge.agrees(own_pixel, exact, tolerances)
   }
 
   visible = scene.visible_fraction(index)
   pixel = Pixel { level: render.levels[index], white: render.white }
+  proof judge.only_the_value_matters(pixel, visible, tolerances)
   fault = judge.fault_in(pixel, visible, tolerances) else return ""
   "{describe(scene, index, visible, places)} {fault.label} {pixel.level}/{pixel.white}\n"
 }

@@ -2,6 +2,7 @@
 import ./fraction { Fraction }
 import ./grid { Count, Grid }
 import ./mean
+import ./order
 import ./plane { Point }
 import ./polygon { Polygon }
 import ./shadow { Blocker, Light }
@@ -10,11 +11,31 @@ import ./whole { Whole }
 // How much of its cell a sample stands for. The command line chooses that, and not the file.
 pub type Extent = center | whole_cell
 
-pub data Scene { light: Light, blockers: List<Blocker>, grid: Grid, extent: Extent = :center }
+pub type Scene {
+  pub light: Light,
+  pub readonly blockers: List<Blocker>,  // as they were listed
+  largest_first: List<Blocker>,
+  pub grid: Grid,
+  pub extent: Extent = :center,
+}
+  claim every blocker in @blockers { @largest_first.has(blocker) }
+  claim every blocker in @largest_first { @blockers.has(blocker) }
 
 pub fn Scene.visible_fraction(self, index: Int) -> Fraction {
+  // Sorting the blockers changes no fraction.
+  claim if @extent == :center
+      and shadow.visible_fraction(@light, @blockers, @grid.sample(index)) returns unsorted {
+    result.value() == unsorted.value()
+  } by {
+    shadow.order_does_nothing(@light, @blockers, @largest_first, @grid.sample(index))
+  }
+
+  claim if @extent == :whole_cell {
+    result == mean.mean_fraction(@light, @blockers, @grid.cell(index))
+  }
+
   match @extent {
-    :center => shadow.visible_fraction(@light, @blockers, @grid.sample(index))
+    :center => shadow.visible_fraction(@light, @largest_first, @grid.sample(index))
     :whole_cell => mean.mean_fraction(@light, @blockers, @grid.cell(index))
   }
 }
@@ -33,7 +54,12 @@ pub fn parse(text: Str) -> Scene {
 
   light = draft.light else fail error("there's no light line")
   grid = draft.grid else fail error("there's no floor line")
-  Scene { light, blockers: draft.blockers, grid }
+  Scene {
+    light,
+    blockers: draft.blockers,
+    largest_first: order.largest_first(draft.blockers),
+    grid,
+  }
 }
 
 // Unicode's other line breaks. An editor may show a line that has one as two lines, and a comment

@@ -106,6 +106,11 @@ fn visible_pieces(light: Light, blockers: [Blocker], sample: Point) -> List<Poly
     invariant if is_covered_on_floor(blockers[..done], sample) { pieces.is_empty() }
     invariant has_open_area(pieces, light, blockers[..done], sample)
 
+    if pieces.is_empty() {
+      proof nothing_reopens(light, blockers, done, sample)
+      break
+    }
+
     if blocker.height.sign() < 0 or blocker.height.compare(light.height) > 0 { continue }
     edges = project_outline(blocker, light, sample)
     spec before = pieces

@@ -121,3 +121,15 @@ proof fn next_blocker_takes_its_area(
     }
   }
 }
+
+proof fn nothing_reopens(light: Light, blockers: [Blocker], done: Int, sample: Point) {
+  spec open = left_open(:everything, light, blockers, sample)
+
+  require 0 <= done <= blockers.size, has_open_area([], light, blockers[..done], sample)
+
+  claim light.outline.measure_in(open) == rational.zero()
+
+  again = left_open(open, light, blockers[..done], sample)
+  prove polygon.total_in(open, []) == light.outline.measure_in(again)
+  polygon.same_spots_have_same_area(light.outline, open, again)
+}
