@@ -1,6 +1,7 @@
 #!/usr/bin/env python3
 # Runs the built program, $PROGRAM, on scenes that are written in two ways. Both have to give the
 # same answers, in about the same time.
+import hashlib
 import os
 import random
 import resource
@@ -161,3 +162,21 @@ for _ in range(4):
     compare(f"centers under {name}", *forms, size=64, light=light)
 
 assert not too_slow, "\n".join(too_slow)
+
+
+# Two forms could be wrong alike, so these compare with known answers. Long ones go by a digest.
+def answers(shapes, size, *options, light=line("light", 1000, LIGHT)):
+    setting = [light, f"floor {size}x{size} -400,-400 400,400"]
+    return run(setting + [line("blocker", *shape) for shape in shapes], options)[0]
+
+
+def digest(text):
+    return hashlib.sha256(text.encode()).hexdigest()[:32]
+
+
+assert answers(few + halves, 32, "--whole-cell").count(" shadow 0\n") == 32 * 32
+assert answers(leaves + whole, 48).count(" shadow 0\n") == 48 * 48
+assert digest(answers(leaves + short, 2)) == "aeb6f9010a15f79c44fbeb450404d123"
+small = [(50, subdivided(rectangle(-64, -64, 64, 64), 64))]
+listed = answers(small, 20, "--whole-cell", light="light 100 -100,-100 100,100")
+assert digest(listed) == "880be90955cd00af82fc6c39ae4fb3aa"
