@@ -28,6 +28,7 @@ None.
 - A render may be black or white in partial shadow, if that's within the rounding or the tolerance: 0/255 agrees with 1/1000. So a shadow that starts that little too early isn't listed, and nor is full light that does.
 - A plain (P2) render needn't end with a space or a line break. So one that's cut off inside its last number is judged by the digits that are left. A scene that's cut off can pass for a whole one too.
 - No scene is refused for how many blockers or corners it has, though thousands are slow.
+- How a scene is written matters little to its time. A roof that's listed anywhere, one that hides the whole light and is cut into parts, and a shape with corners along its edges each take at most three times as long as the plain form, or 5 seconds on four cores for a 128x128 floor if that's more.
 - A shape's corners may run either way around, lie along an edge, or repeat the one before, and the last may repeat the first. A shape with no area, or one that isn't convex, is refused wherever it is, even above the light.
 - The light has to be above the floor, and has exactly four corners, so none may lie along an edge.
 - A scene's lines may come in any order, and `#` starts a comment. They end with LF or CR LF. Any other line break (CR, vertical tab, form feed, U+0085, U+2028 or U+2029) is refused, even in a comment, except that a CR or a form feed counts as a space at either end of a line.

@@ -68,6 +68,8 @@ The exit code is 0 for success, 1 if the render disagrees, 2 for bad input and 3
 
 On four cores, 512x512 samples took under a second with 20 scattered blockers, and 26 seconds with 1,000. A sample's time grows faster than the number of blockers that hide a part of its light: one sample took 5 seconds under 4,000 small triangles, and 19 under a lattice of 800 slats. It also grows with the square of a blocker's corners: 32x32 samples took half a second under a disc with 256, and 6 seconds with 1,024.
 
+Corners along a straight edge are dropped as the scene is read. The shapes that look largest from the floor are taken first, wherever they're listed, and blockers that share corners count as one shape. So 128x128 samples take a tenth of a second under 1,000 leaves and a roof of 32 triangles, and 16 seconds if the roof leaves a strip of the light open.
+
 ## Whole cells
 All four commands take `--whole-cell`. A sample then stands for its whole cell, and its fraction is the exact mean over the cell's area. That's the share of all rays, from any point of the cell to any point of the light, that no blocker stops.
 
@@ -94,8 +96,11 @@ A cell's time grows faster than the number of edges that its rays can meet, and 
 | 128x128 | The same, with coordinates of up to 100,000 | 10 |
 | 128x128 | 20 crowded pentagons, under a light two thirds as wide as the floor | 26 |
 | 128x128 | 20 crowded pentagons, under a turned light twice as wide as the floor | 58 |
+| 128x128 | 300 leaves, under a roof of 32 triangles that hides the whole light | 0.3 |
 | 32x32 | 1,000 small scattered pentagons | 3 |
 | 32x32 | A disc with 256 corners | 4 |
+
+A cell is quick if the blockers at one height stop all of its rays, however they're divided or listed. If a roof has a crack, leaves a strip open, or only hides the light by parts at different heights, then all the blockers under it still cost time.
 
 ## Decimals
 `fractions` and `check` take `--decimals N`, with or without `--whole-cell`. Each visible fraction is then printed as a decimal with exactly N places, in place of its ratio. N is a whole number from 1 to 40.
@@ -132,7 +137,8 @@ Most of the geometry is proved only for a cell's center. With `--whole-cell`, th
 - It's the total area of those pieces, divided by the light's area. Cutting a piece in two neither loses area nor adds any.
 - It's from 0 to 1. It's 0 exactly when no piece is left, and 1 exactly when the whole light is left as one piece.
 - Blockers above the light or below the floor leave it unchanged, wherever they're listed.
-- Listing more blockers after the others never raises it.
+- Adding blockers never raises it, wherever they're listed.
+- Reordering or repeating blockers leaves it unchanged. So although the tool sorts them, it's the fraction of the scene as you wrote it.
 - It's 0 if a blocker on the floor covers or touches the sample.
 
 **Whole cells**
@@ -156,7 +162,7 @@ That canceling a fraction leaves no remainder, and that the two lines that make 
 
 ## What's only tested
 Generated scenes are compared with an independent model, which measures strips of the light and not pieces. Some are run as files through all four commands, with numbers of up to about 200 bits, and with generated renders. Large scenes are compared with a closed form.
-- That the fraction doesn't depend on how the light happened to be cut. So it's only tested that reordering or repeating blockers changes nothing, and that one that's inserted before others never raises the fraction.
+- That a scene gives the same answers, and is about as quick, when its roof is cut up or listed elsewhere, or a shape has corners along its edges.
 - That every valid shape is accepted, and that the light has to be a rectangle.
 - Reading scenes, options and pictures, and refusing malformed ones. That includes making a rectangle from two corners, and which way up the floor is.
 - That each command is given the right files, and that `fractions`, `map` and `image` print each sample's own answer.
@@ -164,7 +170,7 @@ Generated scenes are compared with an independent model, which measures strips o
 - That with `--decimals`, each line has its own fraction's decimal, at the places that were asked for, and is otherwise the same. The model finds its decimals by long division.
 - That the tool finishes, and doesn't panic.
 
-A cell's mean is worked out as a volume, from the rays that graze two edges (src/mean.stet explains how). That formula isn't proved, and nor are the shortcuts that skip blockers while it's worked out. Generated cells are compared with a second model, which averages the first over the cell exactly, and some are run as files through all four commands. Many have edges that coincide or line up. A floor under 300 blockers is compared with a closed form. So these are only tested:
+A cell's mean is worked out as a volume, from the rays that graze two edges (src/mean.stet explains how). That formula isn't proved, and nor are the shortcuts that skip blockers while it's worked out, or that find a cell to be wholly under a roof. Generated cells are compared with a second model, which averages the first over the cell exactly, and some are run as files through all four commands. Many have edges that coincide or line up. A floor under 300 blockers is compared with a closed form. So these are only tested:
 - That a cell's fraction is exactly its mean, and that the small cells within a large one average to its fraction.
 - That a cell is in full shadow only when no share of its rays gets through, and in full light only when no share is stopped.
 - That overlapping blockers never count twice in a cell, that blockers that meet leave no leak, and that adding a blocker never brightens a cell.

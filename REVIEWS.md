@@ -1,5 +1,7 @@
 # Reviews
 
+The three bugs of the reviews at 7f27147 and a5e396b are fixed, and the owner has settled their questions. NOTES.md has the rules.
+
 ## 2027-01-08, at 7f27147
 One bug was found, in speed. No wrong answer or panic was found.
 
