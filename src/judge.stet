@@ -74,9 +74,7 @@ pub fn fault_in(pixel: Pixel, visible: Fraction, tolerances: Tolerances) -> Faul
   error = if is_bright { excess } else { excess.neg() }
   if error.compare(visible.denominator) < 0 { return none }
   prove is_within(pixel, visible, tolerance)
-      == (error.value() * tolerance.bottom() <= tolerance.top() * scale.value()) by {
-    cases is_bright
-  }
+    == (error.value() * tolerance.bottom() <= tolerance.top() * scale.value())
 
   if error.mul(tolerance.denominator).compare(tolerance.numerator.mul(scale)) <= 0 { return none }
   fault_for(region, is_bright)

@@ -192,8 +192,6 @@ fn without_repeats(points: [Point]) -> List<Point> {
 
   var ring = List<Point>()
   for point in points {
-    invariant every kept in ring { points.has(kept) }
-
     if ring.last() is some(last) and last.is_at(point) { continue }
     ring.push(point)
   }
@@ -451,10 +449,11 @@ pub fn Polygon.subtract(self, edges: [Line]) -> List<Polygon> {
   claim if is_boundless(edges) { result.is_empty() }
 
   var pieces = List<Polygon>(), rest = self
-  proof all_is_rest_at_first(self, edges)
   for done, edge in edges {
     invariant total_measure(pieces).plus(rest.measure()) == @measure()
     invariant is_tiled_so_far(self, edges, done, pieces, rest)
+
+    // All of the area that's inside the shape is still in the rest.
     invariant is_shared_so_far(self, edges, done, pieces, rest)
 
     proof uncut_rest_keeps_shares(self, edges, done, pieces, rest)
@@ -495,8 +494,10 @@ pub fn subtract_from_each(take pieces: List<Polygon>, edges: [Line]) -> List<Pol
     // The pieces that are done have lost the shape's points.
     invariant is_remainder((old pieces)[..done], edges, left)
 
-    // They've gained no area, and lost just the shape's.
+    // They've gained no area.
     invariant is_same_or_smaller(left, (old pieces)[..done])
+
+    // They've lost just the area that the shape had.
     invariant has_area_outside(left, (old pieces)[..done], edges)
 
     spec before = left

@@ -249,7 +249,6 @@ proof fn ticks_add_up(x: Rational, y: Rational, scale: Int) {
   prove y.ticks(scale) * y.bottom <= y.top * scale < (y.ticks(scale) + 1) * y.bottom
   prove ticks * bottom <= top < (ticks + 2) * bottom
   prove ticks <= top.floor_div(bottom) < ticks + 2
-  prove sum.top * scale * bottom == top * sum.bottom
   floors_are_ordered(top, bottom, sum.top * scale, sum.bottom)
   floors_are_ordered(sum.top * scale, sum.bottom, top, bottom)
 }
@@ -267,7 +266,5 @@ pub proof fn sums_stay_at_most(a: Rational, b: Rational, c: Rational, d: Rationa
   claim not b.plus(d).is_below(a.plus(c))
 
   order_is_total(a, b)
-  order_is_total(c, d)
   sums_keep_order(a, b, c, d)
-  order_is_total(a.plus(c), b.plus(d))
 }

@@ -94,7 +94,6 @@ fn visible_pieces(light: Light, blockers: [Blocker], sample: Point) -> List<Poly
 
   var pieces: List<Polygon> = [light.outline]
   spec uncut = total_measure([light.outline])
-  proof all_is_open_at_first(light, sample)
   for done, blocker in blockers {
     // The pieces are what the sample would see if there were no more blockers.
     invariant every target: Point {
@@ -103,6 +102,7 @@ fn visible_pieces(light: Light, blockers: [Blocker], sample: Point) -> List<Poly
       }
     }
 
+    // A blocker on the floor that covers the sample has left nothing.
     invariant if is_covered_on_floor(blockers[..done], sample) { pieces.is_empty() }
     invariant has_open_area(pieces, light, blockers[..done], sample)
 
@@ -156,14 +156,6 @@ pub proof fn blockers_out_of_reach_do_nothing(
       and visible_fraction(light, other, sample) returns second {
     first.value() == second.value()
   } by {
-    prove every blocker in one {
-      in_reach(one, light).has(blocker) == is_in_reach(blocker, light)
-    }
-
-    prove every blocker in other {
-      in_reach(other, light).has(blocker) == is_in_reach(blocker, light)
-    }
-
     order_does_nothing(light, one, other, sample)
   }
 }

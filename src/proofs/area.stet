@@ -304,14 +304,11 @@ proof fn parts_add_up(
   claim is_shared_out(polygon, inside, outside)
   claim outside.measure().plus(inside.measure()) == polygon.measure()
 
-  unfold has_inner_area(inside, polygon, line)
-  unfold has_inner_area(outside, polygon, flipped)
   if inside.corners.find_where(corner => line.at(corner.point) == 0) is some(index) {
     apex = inside.corners[index].point
     prove every zone: Zone {
       outside.measure_in(zone).plus(inside.measure_in(zone)) == polygon.measure_in(zone)
     } by {
-      rational.plus_commutes(inside.measure_in(zone), outside.measure_in(zone))
       any_apex_gives_area(zone, polygon, apex)
       sides_share_fan(zone, polygon, line, flipped, apex, polygon.corners.size)
     }

@@ -173,5 +173,4 @@ proof fn part_is_convex(polygon: Polygon, line: Line, start: Int, kept: [Corner]
   claim is_convex(kept)
 
   unfold is_convex(polygon.corners)
-  unfold is_cut_or_whole(polygon, line, start, polygon.corners.size, kept)
 }

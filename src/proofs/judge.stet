@@ -7,7 +7,6 @@ pub proof fn only_the_value_matters(pixel: Pixel, visible: Fraction, tolerances:
       agrees(pixel, same, tolerances) == agrees(pixel, visible, tolerances)
     }
   } by {
-    compare_alike(same, visible, 0, 1)
     compare_alike(same, visible, 1, 1)
     compare_alike(same, visible, pixel.level - 1, pixel.white)
     compare_alike(same, visible, pixel.level + 1, pixel.white)
@@ -23,9 +22,6 @@ proof fn compare_alike(one: Fraction, other: Fraction, top: Int, bottom: Int) {
   require one.value() == other.value()
 
   claim gap.sign() == other_gap.sign()
-
-  prove one.is_ratio(other.top(), other.bottom())
-  prove gap * other.bottom() == other_gap * one.bottom()
 }
 
 proof fn are_within_alike(pixel: Pixel, one: Fraction, other: Fraction, tolerance: Fraction) {

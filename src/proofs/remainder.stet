@@ -74,7 +74,7 @@ pub proof fn same_spots_have_same_area(polygon: Polygon, one: Zone, other: Zone)
   claim polygon.measure_in(one) == polygon.measure_in(other)
 
   part_has_no_more(polygon, one, other)
-  part_has_no_more(polygon, other, one)
+  part_has_no_more(polygon, other, one)  // Each is a part of the other.
   rational.order_is_total(polygon.measure_in(one), polygon.measure_in(other))
 }
 
@@ -99,7 +99,6 @@ proof fn clear_piece_loses_nothing(piece: Polygon, edges: [Line]) {
   }
 
   if edges.find_where(edge => piece.is_beyond(edge)) is some(index) {
-    one_piece_has_its_share(piece)
     shape_takes_nothing(piece, edges, index)
   }
 }
@@ -110,7 +109,6 @@ proof fn shape_takes_nothing(piece: Polygon, edges: [Line], index: Int) {
     piece.measure_in(zone.without(boundaries(edges))) == piece.measure_in(zone)
   } by {
     spots_are_beyond(piece, edges[index])
-    prove boundaries(edges)[index] == edges[index].boundary()
     same_spots_have_same_area(piece, zone, zone.without(boundaries(edges)))
   }
 }
@@ -119,12 +117,6 @@ proof fn shape_takes_all(piece: Polygon, edges: [Line], zone: Zone) {
   require every edge in edges { are_within(piece.corners, edge) }
   claim piece.measure_in(zone.without(boundaries(edges))) == rational.zero()
 
-  prove every spot: Spot {
-    every edge in edges {
-      if piece.encloses(spot) { edge.boundary().on(spot) >= 0 }
-    }
-  }
-
   same_spots_have_same_area(piece, :nothing, zone.without(boundaries(edges)))
   nothing_has_no_area(piece.corners, piece.corners[0].point)
 }
@@ -132,7 +124,6 @@ proof fn shape_takes_all(piece: Polygon, edges: [Line], zone: Zone) {
 proof fn nothing_has_no_area(corners: [Corner], end: Point) {
   claim shoelace_in(:nothing, corners, end) == rational.zero()
 
-  rational.zero_adds_nothing(rational.zero(), rational.zero())
   if corners.last() is some(last) { nothing_has_no_area(corners[..corners.size - 1], last.point) }
 }
 
@@ -164,15 +155,6 @@ spec fn is_shared_in(
     and total_in(zone, pieces).plus(rest.measure_in(open)) == polygon.measure_in(open)
 }
 
-proof fn all_is_rest_at_first(polygon: Polygon, edges: [Line]) {
-  claim is_shared_so_far(polygon, edges, 0, [], polygon)
-
-  prove every zone: Zone { is_shared_in(zone, polygon, edges, [], polygon) } by {
-    rational.zero_adds_nothing(polygon.measure_in(zone), rational.zero())
-    rational.zero_adds_nothing(polygon.measure_in(zone.without(boundaries(edges))), rational.zero())
-  }
-}
-
 // The next edge may have all of the rest on one side.
 proof fn uncut_rest_keeps_shares(
   polygon: Polygon,
@@ -193,8 +175,6 @@ proof fn uncut_rest_keeps_shares(
       prove is_shared_in(zone, polygon, edges, pieces, rest)
       shape_takes_nothing(rest, edges, done)
     }
-
-    one_piece_has_its_share(polygon)
   }
 }
 
@@ -216,7 +196,6 @@ proof fn cut_keeps_shares(
     is_shared_in(zone, polygon, edges, pieces + [outside], inside)
   } by {
     (open, total) = (zone.without(boundaries(edges)), total_in(zone, pieces))
-    prove is_shared_in(zone, polygon, edges, pieces, rest)
     prove outside.measure_in(open) == outside.measure_in(zone) by {
       shape_takes_nothing(outside, edges, done)
     }
@@ -238,8 +217,6 @@ proof fn last_rest_is_taken(polygon: Polygon, edges: [Line], pieces: [Polygon], 
     shape_takes_all(rest, edges, zone)
     rational.zero_adds_nothing(total_in(zone, pieces), rational.zero())
   }
-
-  one_piece_has_its_share(polygon)
 }
 
 proof fn shares_join(zone: Zone, first: [Polygon], second: [Polygon]) {

@@ -82,12 +82,6 @@ spec fn has_open_area(pieces: [Polygon], light: Light, blockers: [Blocker], samp
   }
 }
 
-proof fn all_is_open_at_first(light: Light, sample: Point) {
-  claim has_open_area([light.outline], light, [], sample)
-
-  polygon.one_piece_has_its_share(light.outline)
-}
-
 proof fn next_blocker_takes_its_area(
   light: Light,
   blockers: [Blocker],
@@ -109,10 +103,8 @@ proof fn next_blocker_takes_its_area(
       == light.outline.measure_in(left_open(zone, light, blockers[..done + 1], sample))
   } by {
     open = left_open(zone.without(polygon.boundaries(edges)), light, blockers[..done], sample)
-    prove open == left_open(zone, light, blockers[..done + 1], sample)
     if edges.find_where(edge => light.outline.is_beyond(edge)) is some(index) {
       polygon.spots_are_beyond(light.outline, edges[index])
-      prove polygon.boundaries(edges)[index] == edges[index].boundary()
       polygon.same_spots_have_same_area(
         light.outline,
         open,
@@ -130,6 +122,5 @@ proof fn nothing_reopens(light: Light, blockers: [Blocker], done: Int, sample: P
   claim light.outline.measure_in(open) == rational.zero()
 
   again = left_open(open, light, blockers[..done], sample)
-  prove polygon.total_in(open, []) == light.outline.measure_in(again)
   polygon.same_spots_have_same_area(light.outline, open, again)
 }

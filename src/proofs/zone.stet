@@ -43,9 +43,6 @@ proof fn steps_cross_once(
   is_b_near = (border.on(a) >= 0) == (border.on(b) >= 0)
   cut = if is_b_near { border.cut(b, c) } else { border.cut(a, b) }
   (direct, anchor) = (border.cut(a, c), border.anchor())
-  unfold zone.swept(a, b)
-  unfold zone.swept(b, c)
-  unfold zone.swept(a, c)
   steps_add_up(near, carrier, a, b, cut)
   steps_add_up(near, carrier, a, cut, direct)
   steps_add_up(near, border, cut, direct, anchor)
@@ -74,8 +71,6 @@ proof fn steps_cross_twice(
 
   (near, far) = if border.on(a) >= 0 { (inner, outer) } else { (outer, inner) }
   (out, back, anchor) = (border.cut(a, b), border.cut(b, c), border.anchor())
-  unfold zone.swept(a, b)
-  unfold zone.swept(b, c)
   unfold zone.swept(a, c)
   steps_add_up(near, border, out, anchor, back)
   steps_add_up(near, carrier, a, out, back)
@@ -92,7 +87,7 @@ pub proof fn return_sweeps_nothing(zone: Zone, from: Spot, to: Spot) {
   claim zone.swept(from, to).plus(zone.swept(to, from)) == rational.zero()
 
   carrier = plane.carrier_of(from, to, from)
-  steps_add_up(zone, carrier, from, to, from)
+  steps_add_up(zone, carrier, from, to, from)  // Going there and back is like staying put.
   steps_add_up(zone, carrier, from, from, from)
   rational.compare_sums(zone.swept(from, from), rational.zero())
 }
@@ -143,8 +138,6 @@ proof fn unsplit_part_has_no_more(part: Zone, whole: Zone, a: Spot, b: Spot, c: 
 
   plane.wedges_add_up(a, b, c)
   rational.zero_adds_nothing(rational.zero(), rational.zero())
-  prove Zone.nothing.triangle(a, b, c).top == 0
-  prove Zone.everything.triangle(a, b, c).top.sign() == bend(a, b, c).sign()
   if bend(a, b, c) > 0 {
     middle = plane.middle_of(a, b, c)
     prove if part.has(middle) { whole.has(middle) }
@@ -166,7 +159,6 @@ proof fn one_side_is_enough(zone: Zone, border: Boundary, a: Spot, b: Spot, c: S
     if spot.is_amid(a, b, c) { side.has(spot) == zone.has(spot) }
   } by {
     prove border.holds(a, b, c) or border.flipped().holds(a, b, c)
-    prove (border.on(spot) >= 0) == border.holds(a, b, c)
   }
 }
 
@@ -201,8 +193,6 @@ proof fn outer_edge(border: Boundary, inner: Zone, outer: Zone, from: Spot, to: 
 
   anchor = border.anchor()
   unfold zone.swept(from, to)
-  unfold detour(border, inner, outer, from)
-  unfold detour(border, inner, outer, to)
   return_sweeps_nothing(inner, from, anchor)
   return_sweeps_nothing(inner, to, anchor)
   return_sweeps_nothing(outer, to, anchor)
@@ -216,7 +206,7 @@ proof fn outer_edge(border: Boundary, inner: Zone, outer: Zone, from: Spot, to: 
 
 proof fn triangle_starts_anywhere(part: Zone, whole: Zone, a: Spot, b: Spot, c: Spot) {
   require bend(a, b, c) >= 0, part.is_part_of(whole, a, b, c)
-  claim bend(b, c, a) >= 0 by { plane.bend_starts_anywhere(a, b, c) }
+  claim bend(b, c, a) >= 0
   claim part.is_part_of(whole, b, c, a)
   claim part.triangle(b, c, a) == part.triangle(a, b, c) by {
     rational.compare_sums(part.triangle(b, c, a), part.triangle(a, b, c))
@@ -245,8 +235,6 @@ proof fn halves_stay_inside(
   claim part.is_part_of(whole, from, cut, tip) and part.is_part_of(whole, cut, to, tip)
 
   plane.bend_starts_anywhere(from, to, tip)
-  plane.bend_starts_anywhere(from, cut, tip)
-  plane.bend_starts_anywhere(cut, to, tip)
   prove every spot: Spot {
     if spot.is_amid(from, cut, tip) or spot.is_amid(cut, to, tip) { spot.is_amid(from, to, tip) }
   }
