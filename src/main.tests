@@ -59,6 +59,45 @@ test "map draws the regions, and image the fractions" with scenarios {
   })
 }
 
+test "image takes a turned light, and blockers that overlap at two heights" with scenarios {
+  text = """
+    light 7 0,-3 4,-1 2,3 -2,1
+    floor 5x3 -13,-5 14,6
+    blocker 3 -5,-3 4,-2 0,5
+    blocker 5 0,-1 6,-1 6,4 0,4
+    """
+  levels = "65535 47510 0 0 59  65535 13805 0 7657 8087  63745 3134 12647 26498 30583"
+  with_tool(() => {
+    write_file("turned", "{text}\n")
+    expect run_command("image turned")
+      == CommandResult { stdout: "P2\n5 3\n65535\n{levels.words().list().join("\n")}\n" }
+  })
+}
+
+test "an untidy scene has blockers on the floor, on the light and beyond both" with scenarios {
+  text = """
+    # The lines come in any order.
+    floor 4x1 6,1 -2,-1
+    blocker 0 1,0 3,2 # touches two centers
+    blocker 10 0,0 9,9
+
+    blocker -1 -99,-99 99,99
+    blocker 11 -99,-99 99,99
+    blocker 5 0,-1 2,-1 4,-1 4,-1 0,-3 0,-1
+    light 10 -4,-4 4,-4 4,4 -4,4 -4,-4
+    """
+  expected = """
+    0 0 -1,0 partial 21/32
+    1 0 1,0 shadow 0
+    2 0 3,0 shadow 0
+    3 0 5,0 partial 19/32
+    """
+  with_tool(() => {
+    write_file("untidy", "{text}\n".replace("\n", "\r\n"))
+    expect run_command("fractions untidy") == CommandResult { stdout: "{expected}\n" }
+  })
+}
+
 test "samples stay in order from one batch to the next" with scenarios {
   count = batch_size + 2
   expected = List.filled_by(count, at => "{at} 0 {2 * at + 1},1 lit 1\n").join("")
@@ -94,6 +133,25 @@ test "check lists each kind of fault, unless it's within its tolerance" with sce
   })
 }
 
+test "--tolerance alone applies in partial shadow too" with scenarios {
+  with_tool(() => {
+    write_file("render", "P2\n3 2\n100\n98 53 2 97 73 47\n")
+    expect run_command("check corner render --tolerance 1/50") == listing([
+      "1 0 0,4 partial 1/2 too-bright 53/100",
+      "0 1 -4,0 lit 1 false-shadow 97/100",
+      "2 1 4,0 partial 1/2 too-dark 47/100",
+    ])
+  })
+}
+
+test "check judges raw pixels that look like a line break or a comment" with scenarios {
+  with_tool(() => {
+    write_file("render", "P5\n# raw\n3 2\n100\nd2\ndK#")
+    expect run_command("check corner render")
+      == listing(["2 0 4,4 shadow 0 leak 10/100", "2 1 4,0 partial 1/2 too-dark 35/100"])
+  })
+}
+
 test "with a white level of 1, any pixel agrees in partial shadow" with scenarios {
   with_tool(() => {
     write_file("render", "P2\n3 2\n1\n{each("1 0 1 1 1 0", "1 1 1 1 0 1")}\n")
@@ -115,9 +173,12 @@ test "only the last value of an option is read" with scenarios {
 test "check refuses a bad render or tolerance" with scenarios {
   with_tool(() => {
     write_file("turned", "P2 2 3 1  1 1 1 1 1 1")
+    write_file("reshaped", "P2\n2 3\n4\n4 2 0 4 3 2\n")  // Its pixels would all agree.
     write_file("short", "P2 3 2 1  1")
     write_file("white", "P2 3 2 1  1 1 1 1 1 1")
     expect run_command("check corner turned") == refusal("turned: it's 2x3, but the floor is 3x2")
+    expect run_command("check corner reshaped")
+      == refusal("reshaped: it's 2x3, but the floor is 3x2")
     expect run_command("check corner short")
       == refusal("short: it has fewer pixels than its header says")
     expect run_command("check corner missing") == refusal("missing: no such file or folder")
@@ -137,6 +198,22 @@ test "a scene that can't be read is refused" with scenarios {
     expect run_command("fractions missing") == refusal("missing: no such file or folder")
     expect run_command("").exit_code == 2
     expect run_command("--help").stdout.contains("usage")
+  })
+}
+
+test "a light with a corner along an edge is refused" with scenarios {
+  with_tool(() => {
+    write_file("five", "light 10 -4,-4 0,-4 4,-4 4,4 -4,4\nfloor 3x2 -6,-2 6,6\n")
+    expect run_command("map five")
+      == refusal("five: line 1: the light must have four corners, at right angles")
+  })
+}
+
+test "a blocker that isn't convex is refused, even above the light" with scenarios {
+  with_tool(() => {
+    write_file("dented", "{corner}blocker 11 0,0 4,0 1,1 0,4\n")
+    expect run_command("map dented")
+      == refusal("dented: line 4: the corners don't go around a convex shape")
   })
 }
 

@@ -74,6 +74,25 @@ test "partial never stands beside a zero or a one" with scenarios {
   })
 }
 
+test "the last --decimals gives the places, from full light to full shadow" with scenarios {
+  text = """
+    light 2 -5000,0 5000,0 5000,1 -5000,1
+    floor 4x1 -19996,0 19996,2
+    blocker 1 0,-9 99999,-9 99999,9 0,9
+    """
+  expected = """
+    0 0 -14997,1 lit 1.000
+    1 0 -4999,1 partial 0.999
+    2 0 4999,1 partial 0.001
+    3 0 14997,1 shadow 0.000
+    """
+  with_tool(() => {
+    write_file("strip", "{text}\n")
+    expect run_command("fractions strip --decimals abc --decimals 3")
+      == CommandResult { stdout: "{expected}\n" }
+  })
+}
+
 fn expect_decimals_refused(command: Str) {
   refused = run_command(command)
   expect refused.exit_code == 2 and refused.stdout == "" and refused.stderr.contains("--decimals")
