@@ -1,4 +1,4 @@
-fn ratio(top: Int, bottom: Int) -> Fraction { Fraction(Whole(top), Whole(bottom)) }
+import ./test_helpers/values { ratio }
 
 test "a decimal keeps its zeros, at any number of places" {
   places = each(1..=40)

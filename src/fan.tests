@@ -1,4 +1,4 @@
-fn point(x: Int, y: Int, w: Int = 1) -> Point { Point(Whole(x), Whole(y), Whole(w)) }
+import ./test_helpers/values { point }
 
 // The rays from a segment at height 2, along which s runs, to one at height 6, along which t runs.
 fn crossed_segments() -> Fan {

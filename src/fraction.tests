@@ -1,6 +1,6 @@
-type Positive = Int where it > 0
+import ./test_helpers/values { ratio }
 
-fn ratio(top: Int, bottom: Positive) -> Fraction { Fraction(Whole(top), Whole(bottom)) }
+type Positive = Int where it > 0
 
 expect "{ratio(6, 8)}" == "3/4"
 expect "{ratio(-6, 3)}" == "-2"

@@ -1,6 +1,5 @@
 import ./levels
-
-fn ratio(top: Int, bottom: Int) -> Fraction { Fraction(Whole(top), Whole(bottom)) }
+import ./test_helpers/values { ratio }
 
 // The tolerances are in hundredths, as are the levels.
 fn verdict(level: u16, visible: Fraction, full: Int = 0, partial: Int = 0) -> Fault? {

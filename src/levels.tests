@@ -1,4 +1,4 @@
-fn ratio(top: Int, bottom: Int) -> Fraction { Fraction(Whole(top), Whole(bottom)) }
+import ./test_helpers/values { ratio }
 
 test "a fraction takes the nearest level" {
   expect level_for(ratio(1, 3)) == 21845

@@ -1,9 +1,9 @@
 // Runs all four commands on generated files, and compares what they print with the slow models.
 import random
 import server/scenarios { CommandResult, run_command, write_file }
-import ./drawn
 import ./main { listing, with_tool }
 import ./model
+import ./test_helpers/drawn
 
 fn option_for(is_whole_cell: Bool) -> Str {
   if is_whole_cell { " --whole-cell" } else { "" }

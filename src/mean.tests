@@ -1,45 +1,9 @@
 import random
-import ./drawn { between, draw_blocker, draw_light, light_height }
-import ./mean_model
-import ./model { ratio }
-import ./scene
+import ./model
 import ./shadow
-
-// The cell's corners are these over the divisor.
-type Trial {
-  light: model.Sheet,
-  blockers: List<model.Sheet>,
-  near: (Int, Int),
-  far: (Int, Int),
-  divisor: Int,
-}
-
-fn draw_trial(edit rng: random.Rng, size: Int, most_blockers: Int) -> Trial {
-  var blockers = List<model.Sheet>()
-  for _ in 0..between(edit rng, 1, most_blockers) { blockers.push(draw_blocker(edit rng, size)) }
-  light = draw_light(edit rng, size)
-  near = (between(edit rng, -size, size), between(edit rng, -size, size))
-  far = (near.0 + between(edit rng, 1, size), near.1 + between(edit rng, 1, size))
-  Trial { light, blockers, near, far, divisor: between(edit rng, 1, 3) }
-}
-
-fn shape(corners: [(Int, Int)], divisor: Int = 1) -> Polygon {
-  Polygon(corners.map(((x, y)) => Point(Whole(x), Whole(y), Whole(divisor))))
-}
-
-fn Trial.mean(self) -> Fraction {
-  mean_fraction(
-    Light { height: Whole(@light.height), outline: shape(@light.corners) },
-    @blockers.map(sheet => Blocker { height: Whole(sheet.height), outline: shape(sheet.corners) }),
-    shape([@near, (@far.0, @near.1), @far, (@near.0, @far.1)], @divisor),
-  )
-}
-
-fn Trial.modeled(self) -> Text {
-  near = (ratio(@near.0, @divisor), ratio(@near.1, @divisor))
-  far = (ratio(@far.0, @divisor), ratio(@far.1, @divisor))
-  "{mean_model.mean_fraction(@light, @blockers, near, far)}"
-}
+import ./test_helpers/drawn { between, draw_blocker, draw_light, light_height }
+import ./test_helpers/trials { Trial, draw_trial }
+import ./test_helpers/values { scene_of }
 
 // In the smallest scenes, edges keep coinciding, lining up and sharing corners.
 fn draw_size(edit rng: random.Rng) -> Int { [1, 2, 6][rng.below(3)] }
@@ -48,14 +12,14 @@ test "the mean matches the model's" (seed: u64) {
   var rng = random.new(seed)
   size = draw_size(edit rng)
   trial = draw_trial(edit rng, size, most_blockers: 3)
-  expect "{trial.mean()}" == trial.modeled()
+  expect "{trial.mean()}" == trial.modeled_mean()
 }
 
 test "the mean matches the model's, when products outgrow an i128" {
   bits = each(10, 20, 30, 40, 58)
   var rng = random.new(u64(bits))
   trial = draw_trial(edit rng, 1 << bits, most_blockers: 2)
-  expect "{trial.mean()}" == trial.modeled()
+  expect "{trial.mean()}" == trial.modeled_mean()
 }
 
 fn draw_crowd(edit rng: random.Rng) -> Trial {
@@ -118,7 +82,7 @@ test "a roof's tiles match the model, though one may be missing, raised or moved
     else => {}
   }
 
-  expect "{trial.mean()}" == trial.modeled()
+  expect "{trial.mean()}" == trial.modeled_mean()
 }
 
 test "adding a blocker never brightens a cell, and one above the light does nothing" (seed: u64) {
@@ -139,9 +103,8 @@ test "the generated cells reach full shadow, full light and the partial shadow b
 }
 
 // The mean over the cell from -1 to 1 on both axes, under a light of that size at height 12.
-fn mean_under(blockers: [Text]) -> Text {
-  lines = blockers.map(blocker => "blocker {blocker}\n").join("")
-  given = scene.parse("light 12 -1,-1 1,1\nfloor 1x1 -1,-1 1,1\n{lines}")
+fn mean_under(blockers: [Str]) -> Text {
+  given = scene_of(light: "12 -1,-1 1,1", floor: "1x1 -1,-1 1,1", blockers)
   "{mean_fraction(given.light, given.blockers, given.grid.cell(0))}"
 }
 
@@ -155,7 +118,7 @@ test "blockers at different heights that only hide the light together leave no l
   (low, middle, high) = ("3 0,-9 9,9", "6 -9,-9 0,9", "9 0,-9 9,9")
   expect mean_under([low, middle, high]) == "0"
   for pair in [[low, middle], [middle, high], [low, high]] {
-    expect not ["0", "1"].has(mean_under(pair.map(blocker => "{blocker}")))
+    expect not ["0", "1"].has(mean_under(pair))
   }
 }
 
@@ -166,6 +129,6 @@ test "the smallest gap keeps a cell out of full shadow, and the smallest tip out
 }
 
 test "forty blockers that all overlap count once" {
-  expect mean_under(List.filled_by(40, index => "6 0,{-2 - index} {2 + index},0 0,{2 + index}"))
-    == "1/2"
+  blockers = List.filled_by(40, index => "6 0,{-2 - index} {2 + index},0 0,{2 + index}")
+  expect mean_under(blockers.map(blocker => blocker[..])) == "1/2"
 }

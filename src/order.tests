@@ -1,9 +1,8 @@
-import ./scene
+import ./test_helpers/values { scene_of }
 
 // The blockers' positions as they're listed, in the order that they're taken away.
 fn order_of(blockers: [Str]) -> List<Int> {
-  lines = blockers.map(blocker => "blocker {blocker}\n").join("")
-  listed = scene.parse("light 10 -1,-1 1,1\nfloor 1x1 -1,-1 1,1\n{lines}").blockers
+  listed = scene_of(light: "10 -1,-1 1,1", floor: "1x1 -1,-1 1,1", blockers).blockers
   largest_first(listed).map(blocker => listed.find(blocker) else panic("none is new"))
 }
 

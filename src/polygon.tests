@@ -1,10 +1,6 @@
 import random
 import ./model
-import ./whole { Whole }
-
-fn shape(corners: [(Int, Int)]) -> Polygon {
-  Polygon(corners.map(((x, y)) => Point(Whole(x), Whole(y))))
-}
+import ./test_helpers/values { point, shape }
 
 test "the area is the same either way around" {
   expect "{shape([(0, 0), (3, 0), (0, 3)]).area()}" == "9/2"
@@ -32,8 +28,8 @@ test "a dent, a bow tie, a star, a step back and a second lap are refused" {
 
 test "a corner is repeated even if it's written with another denominator" {
   triangle = [(0, 0), (4, 0), (0, 4)]
-  lap = triangle.map(((x, y)) => Point(Whole(x), Whole(y)))
-  again = triangle.map(((x, y)) => Point(Whole(2 * x), Whole(2 * y), Whole(2)))
+  lap = triangle.map(((x, y)) => point(x, y))
+  again = triangle.map(((x, y)) => point(2 * x, 2 * y, 2))
   expect Polygon(lap + again) fails :not_convex
   expect Polygon(lap + [again[2], again[0]]) == Polygon(lap)
 }
@@ -100,7 +96,7 @@ test "two shapes intersect in what they share, unless that has no area" {
   expect square.intersect(each(box(4, 0, 8, 4), box(4, 4, 5, 5), box(6, 0, 8, 4)).edges()) is none
 }
 
-test "a side runs on past the corners that lie along it" {
+test "the corners that lie along an edge aren't kept" {
   triangle = shape([(2, 0), (3, 0), (4, 0), (0, 4), (0, 0)])
   expect triangle.corners.map(corner => "{corner.point}").join(" ") == "4,0 0,4 0,0"
 }

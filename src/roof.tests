@@ -1,11 +1,10 @@
 import random
-import ./drawn { between, draw_light, light_height }
-import ./scene
+import ./test_helpers/drawn { between, draw_light, light_height }
+import ./test_helpers/values { scene_of, shape }
 
 // The beam is an octagon at height 5, with corners such as (4, 1) and (1, 4).
 fn has_roof(blockers: [Str]) -> Bool {
-  lines = blockers.map(blocker => "blocker {blocker}\n").join("")
-  given = scene.parse("light 10 6,0 0,6 -6,0 0,-6\nfloor 1x1 -2,-2 2,2\n{lines}")
+  given = scene_of(light: "10 6,0 0,6 -6,0 0,-6", floor: "1x1 -2,-2 2,2", blockers)
   is_over(given.light, given.blockers, given.grid.cell(0))
 }
 
@@ -24,10 +23,6 @@ test "a crack, a step, a hole or a missing corner makes it no roof" {
   expect not has_roof(["5 -9,-9 9,-9 9,9", "6 -9,-9 9,9 -9,9"])
   expect not has_roof(["5 -9,-9 1,9", "5 2,-9 9,9", "5 -9,-9 9,1", "5 -9,2 9,9"])
   expect not has_roof(["5 0,-4 1,-4 4,-1 4,1 0,4", "5 -9,-9 0,9"])
-}
-
-fn shape(corners: [(Int, Int)], divisor: Int = 1) -> Polygon {
-  Polygon(corners.map(((x, y)) => Point(Whole(x), Whole(y), Whole(divisor))))
 }
 
 test "a cross section is the smallest convex shape that has each ray between corners" (seed: u64) {

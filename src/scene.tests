@@ -1,6 +1,6 @@
 import random
-import ./drawn
 import ./model
+import ./test_helpers/drawn
 
 const example = "light 10 -4,-4 4,4\nblocker 5 0,0 1,0 0,1\nfloor 1x1 -1,-1 1,1\n"
 

@@ -1,8 +1,8 @@
-// Random shapes, and whole scene files, for tests to compare with the model.
+// Helpers that draw random shapes, and whole scene files, for tests to compare with the models.
 import big { Integer }
 import random
-import ./mean_model
-import ./model { Ratio, Sheet, ratio }
+import ../mean_model
+import ../model { Ratio, Sheet, ratio }
 
 pub const light_height = 6
 
