@@ -1,19 +1,15 @@
 #!/usr/bin/env python3
 # Runs the built program, $PROGRAM, with --whole-cell on large floors.
-import os
 import random
-import subprocess
 import time
 from fractions import Fraction
 
+from helpers import list_fractions, tiled_scene
+
 
 def means(lines, *options):
-    with open("scene", "w") as file:
-        file.write("\n".join(lines))
-    command = [os.environ["PROGRAM"], "fractions", "scene", "--whole-cell", *options]
-    listed = subprocess.run(command, capture_output=True, text=True)
-    assert listed.returncode == 0, listed.stderr
-    return [Fraction(line.split()[4]) for line in listed.stdout.splitlines()]
+    listed = list_fractions(lines, "--whole-cell", *options)
+    return [Fraction(line.split()[4]) for line in listed.splitlines()]
 
 
 # A 128x128 floor under 20 scattered pentagons takes less than a minute, and each block of its cells
@@ -45,17 +41,9 @@ for index, mean in enumerate(fine):
     blocks[index // 128 // 32 * 8 + index % 128 // 16] += mean / (16 * 32)
 assert coarse == blocks
 
-# These 300 blockers tile one square and overlap inside it, so the means have a closed form, and any
-# leak through a seam would show.
-scene = ["light 20 -8,-8 8,8", "floor 16x16 -30,-30 30,30"]
-for x in range(0, 40, 4):
-    for y in range(0, 40, 4):
-        scene.append(f"blocker 10 {x},{y} {x + 3},{y + 1} {x + 4},{y + 4} {x + 1},{y + 3}")
-        scene.append(f"blocker 10 {x},{y} {x + 4},{y} {x},{y + 4}")
-        scene.append(f"blocker 10 {x + 4},{y + 4} {x + 4},{y} {x},{y + 4}")
 
-
-# The integral, up to this position, of the share of the light's width that's hidden.
+# The tiled scene's means have a closed form. This is the integral, up to a position, of the share
+# of the light's width that's hidden.
 def hidden_up_to(position):
     return Fraction(max(position + 8, 0) ** 2 - max(position - 8, 0) ** 2, 32)
 
@@ -63,4 +51,4 @@ def hidden_up_to(position):
 width = Fraction(60, 16)
 starts = [cell * width - 30 for cell in range(16)]
 hidden = [(hidden_up_to(start + width) - hidden_up_to(start)) / width for start in starts]
-assert means(scene) == [1 - x * y for y in reversed(hidden) for x in hidden]
+assert means(tiled_scene(16)) == [1 - x * y for y in reversed(hidden) for x in hidden]

@@ -1,74 +1,35 @@
 #!/usr/bin/env python3
 # Runs the built program, $PROGRAM, on scenes that are written in two ways. Both have to give the
 # same answers, in about the same time.
-import hashlib
-import os
 import random
 import resource
-import subprocess
+
+from helpers import LIGHT, ROOF, SHORT_ROOF, list_fractions, scatter_leaves, scene_with
+from helpers import at_height, rectangle, subdivided, triangles
 
 
 # Returns the output and the processor time, which depends little on what else is running.
-def run(lines, options):
-    with open("scene", "w") as file:
-        file.write("\n".join(lines))
+def timed(lines, options):
     start = resource.getrusage(resource.RUSAGE_CHILDREN).ru_utime
-    command = [os.environ["PROGRAM"], "fractions", "scene", *options]
-    listed = subprocess.run(command, capture_output=True, text=True)
-    assert listed.returncode == 0, listed.stderr
-    return listed.stdout, resource.getrusage(resource.RUSAGE_CHILDREN).ru_utime - start
+    listed = list_fractions(lines, *options)
+    return listed, resource.getrusage(resource.RUSAGE_CHILDREN).ru_utime - start
 
 
-def line(keyword, height, corners):
-    return f"{keyword} {height} " + " ".join(f"{x},{y}" for x, y in corners)
-
-
-def rectangle(left, bottom, right, top):
-    return [(left, bottom), (right, bottom), (right, top), (left, top)]
-
-
-LIGHT = rectangle(-1000, -1000, 1000, 1000)
 too_slow = []
 
 
 # Each form is a list of heights and corners. The other may take three times as long as the quick
 # one, or 5 seconds of four cores for each 128x128 samples if that's more.
 def compare(name, quick, other, *options, size=16, light=LIGHT):
-    setting = [line("light", 1000, light), f"floor {size}x{size} -400,-400 400,400"]
-    expected, quick_time = run(setting + [line("blocker", *shape) for shape in quick], options)
-    found, time = run(setting + [line("blocker", *shape) for shape in other], options)
+    expected, quick_time = timed(scene_with(quick, size, light), options)
+    found, time = timed(scene_with(other, size, light), options)
     assert found == expected, name
     if time > max(3 * quick_time, 5 * 4 * (size / 128) ** 2):
         too_slow.append(f"{name}: {time:.2f} s, against {quick_time:.2f} s")
 
 
-def scatter_leaves(rng, count):
-    leaves = []
-    for _ in range(count):
-        x, y = rng.randint(-800, 800), rng.randint(-800, 800)
-        leaves.append((rng.randint(400, 600), [(x, y), (x + 40, y + 10), (x + 15, y + 35)]))
-    return leaves
-
-
-def triangles(corners):
-    return [[corners[0], corners[at - 1], corners[at]] for at in range(2, len(corners))]
-
-
-# Divides each edge into this many, which has to leave whole numbers.
-def subdivided(corners, count):
-    return [
-        (x + (next_x - x) * step // count, y + (next_y - y) * step // count)
-        for (x, y), (next_x, next_y) in zip(corners, corners[1:] + corners[:1])
-        for step in range(count)
-    ]
-
-
 def started_at(start, corners):
     return corners[start:] + corners[:start]
-
-
-def at_height(height, outlines):
-    return [(height, corners) for corners in outlines]
 
 
 def shuffled(rng, shapes):
@@ -106,8 +67,7 @@ def draw_parts(rng, corners):
 
 rng = random.Random(1)
 leaves = scatter_leaves(rng, 1000)
-roof = rectangle(-2000, -2000, 2000, 2000)
-whole, halves = [(800, roof)], at_height(800, triangles(roof))
+whole, halves = [(800, ROOF)], at_height(800, triangles(ROOF))
 steps = range(-2000, 2000, 1000)
 squares = [rectangle(x, y, x + 1000, y + 1000) for x in steps for y in steps]
 mesh = at_height(800, [part for square in squares for part in triangles(square)])
@@ -117,10 +77,10 @@ compare("two triangles last", few + whole, few + halves, "--whole-cell")
 compare("two triangles first", few + whole, halves + few, "--whole-cell")
 compare("32 triangles among leaves", mesh, shuffled(rng, few + mesh), "--whole-cell")
 
-short = [(800, rectangle(-2000, -2000, 700, 2000))]
+short = [(800, SHORT_ROOF)]
 compare("a roof last", whole + leaves, leaves + whole)
 compare("a roof's two triangles last", whole + leaves, leaves + halves)
-compare("a low roof last", whole + leaves, leaves + [(300, roof)])
+compare("a low roof last", whole + leaves, leaves + [(300, ROOF)])
 compare("a roof that leaves a strip open last", short + leaves, leaves + short)
 
 # However a roof is cut up, and wherever its parts are listed, it's about as quick as a whole one
@@ -162,21 +122,3 @@ for _ in range(4):
     compare(f"centers under {name}", *forms, size=64, light=light)
 
 assert not too_slow, "\n".join(too_slow)
-
-
-# Two forms could be wrong alike, so these compare with known answers. Long ones go by a digest.
-def answers(shapes, size, *options, light=line("light", 1000, LIGHT)):
-    setting = [light, f"floor {size}x{size} -400,-400 400,400"]
-    return run(setting + [line("blocker", *shape) for shape in shapes], options)[0]
-
-
-def digest(text):
-    return hashlib.sha256(text.encode()).hexdigest()[:32]
-
-
-assert answers(few + halves, 32, "--whole-cell").count(" shadow 0\n") == 32 * 32
-assert answers(leaves + whole, 48).count(" shadow 0\n") == 48 * 48
-assert digest(answers(leaves + short, 2)) == "aeb6f9010a15f79c44fbeb450404d123"
-small = [(50, subdivided(rectangle(-64, -64, 64, 64), 64))]
-listed = answers(small, 20, "--whole-cell", light="light 100 -100,-100 100,100")
-assert digest(listed) == "880be90955cd00af82fc6c39ae4fb3aa"

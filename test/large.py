@@ -1,24 +1,12 @@
 #!/usr/bin/env python3
-# Runs the built program, $PROGRAM, on a 256x256 floor under 300 blockers. They tile one square and
-# overlap inside it, so the answer has a closed form, and any leak through a seam would show.
-import os
-import subprocess
+# Runs the built program, $PROGRAM, on a 256x256 floor under 300 blockers, and compares its answers
+# with a closed form.
 from fractions import Fraction
 
+from helpers import list_fractions, run, tiled_scene
+
 SIZE = 256
-
-lines = ["light 20 -8,-8 8,8", f"floor {SIZE}x{SIZE} -30,-30 30,30"]
-for x in range(0, 40, 4):
-    for y in range(0, 40, 4):
-        lines.append(f"blocker 10 {x},{y} {x + 3},{y + 1} {x + 4},{y + 4} {x + 1},{y + 3}")
-        lines.append(f"blocker 10 {x},{y} {x + 4},{y} {x},{y + 4}")
-        lines.append(f"blocker 10 {x + 4},{y + 4} {x + 4},{y} {x},{y + 4}")
-with open("scene", "w") as file:
-    file.write("\n".join(lines))
-
-
-def run(*arguments):
-    return subprocess.run([os.environ["PROGRAM"], *arguments], capture_output=True, text=True)
+SCENE = tiled_scene(SIZE)
 
 
 def hidden_share(position):
@@ -34,8 +22,7 @@ for row, y in enumerate(reversed(centers)):
         expected.append(f"{column} {row} {x},{y} {region} {visible}")
         levels.append(round(visible * 65535))
 
-listed = run("fractions", "scene")
-assert listed.returncode == 0 and listed.stdout.splitlines() == expected, listed.stderr
+assert list_fractions(SCENE).splitlines() == expected
 
 # The render is right, but for the faintest leak at the top right.
 levels[SIZE - 1] = 1
@@ -43,6 +30,6 @@ with open("render", "wb") as file:
     file.write(f"P5 {SIZE} {SIZE} 65535\n".encode())
     file.write(b"".join(level.to_bytes(2, "big") for level in levels))
 
-checked = run("check", "scene", "render")
+checked = run("check", SCENE, "render")
 assert checked.returncode == 1, checked.stderr
 assert checked.stdout == f"{expected[SIZE - 1]} leak 1/65535\n", checked.stdout[:1000]

@@ -1,16 +1,14 @@
 #!/usr/bin/env python3
 # Has the built program, $PROGRAM, check renders that span several of its batches. The floor isn't
 # square, and nearly every sample has its own fraction, so a pixel that's out of place would show.
-import os
 import random
-import subprocess
 from fractions import Fraction
+
+from helpers import run
 
 COLUMNS, ROWS, WHITE = 131, 97, 65535
 COUNT = COLUMNS * ROWS
-
-with open("scene", "w") as file:
-    file.write(f"light 20 -8,-8 8,8\nblocker 10 0,0 40,40\nfloor {COLUMNS}x{ROWS} -7,-3 5,7")
+SCENE = ["light 20 -8,-8 8,8", "blocker 10 0,0 40,40", f"floor {COLUMNS}x{ROWS} -7,-3 5,7"]
 
 samples = []
 for row in range(ROWS):
@@ -32,8 +30,7 @@ for wrong in [[], [0], [COUNT - 1], [4095, 4096], rng.sample(range(COUNT), 256),
     with open("render", "w") as file:
         print("P2", COLUMNS, ROWS, WHITE, *levels, sep="\n", file=file)
 
-    command = [os.environ["PROGRAM"], "check", "scene", "render"]
-    checked = subprocess.run(command, capture_output=True, text=True)
+    checked = run("check", SCENE, "render")
     summary = f"the render disagrees at {len(wrong)} of {COUNT} samples\n"
     assert checked.stderr == summary, checked.stderr
     assert checked.stdout.splitlines() == expected, checked.stdout[:1000]
