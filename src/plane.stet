@@ -1,9 +1,10 @@
-// Exact points and lines in a horizontal plane.
+// Exact points and lines in a horizontal plane. Claims go by their values in spec_plane.stet.
 import ./fraction { Fraction }
-import ./rational { Rational, ratio }
+import ./rational { Rational }
+import ./spec_plane { SpecLine, SpecPoint }
 import ./whole { Whole }
 
-part proofs/plane, proofs/spots
+part proofs/plane
 
 // The point (x / w, y / w). With one denominator that's never reduced, geometry needs no division.
 pub type Point { pub readonly x: Whole, pub readonly y: Whole, pub readonly w: Whole }
@@ -17,6 +18,10 @@ pub fn Point.new(x: Whole, y: Whole, w: Whole = Whole(1)) -> Point {
 
 Point is Shown {
   fn text(self) -> Text { "{Fraction(@x, @w)},{Fraction(@y, @w)}" }
+}
+
+pub spec fn Point.value(self) -> SpecPoint {
+  SpecPoint { x: @x.value(), y: @y.value(), w: @w.value() }
 }
 
 // How far `to` is from `from` along each axis, times both their denominators.
@@ -69,11 +74,12 @@ pub fn Point.lies_between(self, from: Point, to: Point) -> Bool {
 // The line ax + by + c = 0. Its inner side is where that sum is positive.
 pub data Line { a: Whole, b: Whole, c: Whole }
 
-// Positive on the line's inner side, zero on the line, and negative on its outer side.
-pub spec fn Line.at(self, point: Point) -> Int {
-  opaque
-  @a.value() * point.x.value() + @b.value() * point.y.value() + @c.value() * point.w.value()
+pub spec fn Line.value(self) -> SpecLine {
+  SpecLine { a: @a.value(), b: @b.value(), c: @c.value() }
 }
+
+// Positive on the line's inner side, zero on the line, and negative on its outer side.
+pub spec fn Line.at(self, point: Point) -> Int { @value().at(point.value()) }
 
 // The projection of an edge on the floor is such a line, from a sample that's in line with it.
 pub spec fn Line.is_everywhere(self) -> Bool {
@@ -82,10 +88,7 @@ pub spec fn Line.is_everywhere(self) -> Bool {
 
 // Positive if the point is to the left of someone who walks from `from` to `to`.
 pub spec fn turn(from: Point, to: Point, point: Point) -> Int {
-  opaque
-  (from.y.value() * to.w.value() - from.w.value() * to.y.value()) * point.x.value()
-    + (from.w.value() * to.x.value() - from.x.value() * to.w.value()) * point.y.value()
-    + (from.x.value() * to.y.value() - from.y.value() * to.x.value()) * point.w.value()
+  spec_plane.turn(from.value(), to.value(), point.value())
 }
 
 // Positive if `to` is ahead of `from`, for someone who has the line's inner side on their left.
@@ -180,13 +183,7 @@ pub fn Line.crossing(self, other: Line) -> Point {
 }
 
 // The signed area of the triangle that the origin makes with two points.
-pub spec fn swept(from: Point, to: Point) -> Rational {
-  opaque
-  ratio(
-    from.x.value() * to.y.value() - from.y.value() * to.x.value(),
-    2 * from.w.value() * to.w.value(),
-  )
-}
+pub spec fn swept(from: Point, to: Point) -> Rational { spec_plane.swept(from.value(), to.value()) }
 
 pub fn swept_area(from: Point, to: Point) -> Fraction {
   claim result.value() == swept(from, to)

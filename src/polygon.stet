@@ -1,7 +1,8 @@
 // Convex polygons, and the area that they enclose.
 import ./fraction { Fraction }
-import ./plane { Boundary, Line, Point, Spot, turn }
+import ./plane { Line, Point, turn }
 import ./rational { Rational }
+import ./spec_plane { SpecLine, SpecPoint }
 import ./zone as zones { Zone }
 
 part proofs/polygon, proofs/convex, proofs/triangles, proofs/area, proofs/pieces, proofs/remainder
@@ -277,9 +278,8 @@ pub spec fn shoelace_in(zone: Zone, corners: [Corner], end: Point) -> Rational {
   claim if zone is :everything { result == shoelace(corners, end) }
 
   last = corners.last() else return rational.zero()
-  proof plane.spots_stand_for_points(last.point, end, end)
   shoelace_in(zone, corners[..corners.size - 1], last.point)
-    .plus(zone.swept(last.point.spot(), end.spot()))
+    .plus(zone.swept(last.point.value(), end.value()))
 }
 
 // The area of the polygon's part of a zone.
@@ -298,13 +298,13 @@ pub spec fn total_in(zone: Zone, pieces: [Polygon]) -> Rational {
   total_in(zone, pieces[..pieces.size - 1]).plus(last.measure_in(zone))
 }
 
-pub spec fn boundaries(edges: [Line]) -> [Boundary] { edges.map(edge => edge.boundary()) }
+pub spec fn values_of(edges: [Line]) -> [SpecLine] { edges.map(edge => edge.value()) }
 
 // Whether, in any zone, what's left has just the area that the pieces had outside the shape.
 pub spec fn has_area_outside(left: [Polygon], pieces: [Polygon], edges: [Line]) -> Bool {
   opaque
   every zone: Zone {
-    total_in(zone, left) == total_in(zone.without(boundaries(edges)), pieces)
+    total_in(zone, left) == total_in(zone.without(values_of(edges)), pieces)
   }
 }
 

@@ -1,8 +1,9 @@
 // How much of the light a point on the floor sees. The floor is at height 0.
 import ./fraction { Fraction }
-import ./plane { Boundary, Line, Point, Spot }
+import ./plane { Line, Point }
 import ./polygon { Polygon, holders, tiles, total_measure }
 import ./rational
+import ./spec_plane { SpecLine, SpecPoint }
 import ./whole { Whole }
 import ./zone as zones { Zone }
 
@@ -192,7 +193,7 @@ pub proof fn order_does_nothing(light: Light, one: [Blocker], other: [Blocker], 
       and visible_fraction(light, other, sample) returns second {
     first.value() == second.value()
   } by {
-    polygon.same_spots_have_same_area(
+    polygon.same_points_have_same_area(
       light.outline,
       left_open(:everything, light, one, sample),
       left_open(:everything, light, other, sample),
@@ -204,9 +205,9 @@ pub proof fn order_does_nothing(light: Light, one: [Blocker], other: [Blocker], 
 spec fn left_open(zone: Zone, light: Light, blockers: [Blocker], sample: Point) -> Zone {
   opaque
 
-  claim every spot: Spot {
-    result.has(spot)
-      == (zone.has(spot) and every blocker in blockers { spares(blocker, light, sample, spot) })
+  claim every point: SpecPoint {
+    result.has(point)
+      == (zone.has(point) and every blocker in blockers { spares(blocker, light, sample, point) })
   }
 
   last = blockers.last() else return zone
@@ -214,13 +215,13 @@ spec fn left_open(zone: Zone, light: Light, blockers: [Blocker], sample: Point) 
   left_open(left, light, blockers[..blockers.size - 1], sample)
 }
 
-spec fn spares(blocker: Blocker, light: Light, sample: Point, spot: Spot) -> Bool {
+spec fn spares(blocker: Blocker, light: Light, sample: Point, point: SpecPoint) -> Bool {
   opaque
   not is_in_reach(blocker, light)
-    or any edge in silhouette(blocker, light, sample) { edge.on(spot) < 0 }
+    or any edge in silhouette(blocker, light, sample) { edge.at(point) < 0 }
 }
 
-spec fn silhouette(blocker: Blocker, light: Light, sample: Point) -> [Boundary] {
+spec fn silhouette(blocker: Blocker, light: Light, sample: Point) -> [SpecLine] {
   opaque
   blocker.outline.corners.map(
     corner => seen_by(sample, corner.onward, blocker.height.value(), light.height.value(), 1)
@@ -297,7 +298,7 @@ fn project_outline(blocker: Blocker, light: Light, sample: Point) -> List<Line> 
     polygon.is_boundless(result)
   }
 
-  claim polygon.boundaries(result) == silhouette(blocker, light, sample)
+  claim polygon.values_of(result) == silhouette(blocker, light, sample)
 
   proof polygon.edges_face_inward(blocker.outline, sample)
   blocker.outline.corners.map(
@@ -334,7 +335,7 @@ pub fn project(edge: Line, height: Whole, light_height: Whole, sample: Point) ->
     every target: Point { result.at(target).sign() == edge.at(sample).sign() }
   }
 
-  claim result.boundary() == seen_by(sample, edge, height.value(), light_height.value(), 1)
+  claim result.value() == seen_by(sample, edge, height.value(), light_height.value(), 1)
 
   proof rays_start_at_the_sample(edge, light_height.value(), sample)
   scale = height.mul(sample.w)

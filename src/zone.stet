@@ -1,31 +1,31 @@
 // A zone is any part of the plane that has straight borders, such as what some blockers leave open.
 // Claims use it to name an area without saying how that was cut into pieces. None of this is built.
-import ./plane { Boundary, Spot, bend }
 import ./rational { Rational }
+import ./spec_plane { SpecLine, SpecPoint, turn }
 
 part proofs/zone
 
-// A split has one zone on the boundary and its inner side, and another on its outer side.
-pub spec type Zone = everything | nothing | split(Boundary, inner: Zone, outer: Zone)
+// A split has one zone on the line and its inner side, and another on its outer side.
+pub spec type Zone = everything | nothing | split(SpecLine, inner: Zone, outer: Zone)
 
-pub spec fn Zone.has(self, spot: Spot) -> Bool {
+pub spec fn Zone.has(self, point: SpecPoint) -> Bool {
   match self {
     :everything => true
     :nothing => false
-    :split(border, inner, outer) => if border.on(spot) >= 0 {
-      inner.has(spot)
+    :split(border, inner, outer) => if border.at(point) >= 0 {
+      inner.has(point)
     } else {
-      outer.has(spot)
+      outer.has(point)
     }
   }
 }
 
 // What's left once the shape inside all the edges is taken away.
-pub spec fn Zone.without(self, edges: [Boundary]) -> Zone {
+pub spec fn Zone.without(self, edges: [SpecLine]) -> Zone {
   opaque
 
-  claim every spot: Spot {
-    result.has(spot) == (@has(spot) and any edge in edges { edge.on(spot) < 0 })
+  claim every point: SpecPoint {
+    result.has(point) == (@has(point) and any edge in edges { edge.at(point) < 0 })
   }
 
   last = edges.last() else return :nothing
@@ -33,16 +33,16 @@ pub spec fn Zone.without(self, edges: [Boundary]) -> Zone {
 }
 
 // An edge's term in the shoelace formula, when only the area that's in the zone counts. Where the
-// edge crosses a border, it follows that to one fixed spot, changes sides there and comes back. So
+// edge crosses a border, it follows that to one fixed point, changes sides there and comes back. So
 // an outline is closed on each side of each border.
-pub spec fn Zone.swept(self, from: Spot, to: Spot) -> Rational {
+pub spec fn Zone.swept(self, from: SpecPoint, to: SpecPoint) -> Rational {
   opaque
   match self {
-    :everything => plane.wedge(from, to)
+    :everything => spec_plane.swept(from, to)
     :nothing => rational.zero()
     :split(border, inner, outer) => {
-      (near, far) = if border.on(from) >= 0 { (inner, outer) } else { (outer, inner) }
-      if (border.on(from) >= 0) == (border.on(to) >= 0) { return near.swept(from, to) }
+      (near, far) = if border.at(from) >= 0 { (inner, outer) } else { (outer, inner) }
+      if (border.at(from) >= 0) == (border.at(to) >= 0) { return near.swept(from, to) }
       (cut, anchor) = (border.cut(from, to), border.anchor())
       near.swept(from, cut)
         .plus(near.swept(cut, anchor))
@@ -53,21 +53,21 @@ pub spec fn Zone.swept(self, from: Spot, to: Spot) -> Rational {
 }
 
 // The area of the zone's part of a triangle, which is negative if the corners run clockwise.
-pub spec fn Zone.triangle(self, a: Spot, b: Spot, c: Spot) -> Rational {
+pub spec fn Zone.triangle(self, a: SpecPoint, b: SpecPoint, c: SpecPoint) -> Rational {
   @swept(a, b).plus(@swept(b, c)).plus(@swept(c, a))
 }
 
-// Whether the other zone has each spot of a triangle that this one has.
-pub spec fn Zone.is_part_of(self, other: Zone, a: Spot, b: Spot, c: Spot) -> Bool {
+// Whether the other zone has each point of a triangle that this one has.
+pub spec fn Zone.is_part_of(self, other: Zone, a: SpecPoint, b: SpecPoint, c: SpecPoint) -> Bool {
   opaque
-  every spot: Spot {
-    if spot.is_amid(a, b, c) and @has(spot) { other.has(spot) }
+  every point: SpecPoint {
+    if point.is_amid(a, b, c) and @has(point) { other.has(point) }
   }
 }
 
 // A part has no more area than the whole, whichever borders each of them is split by.
-pub proof fn part_has_no_more(part: Zone, whole: Zone, a: Spot, b: Spot, c: Spot) {
-  require bend(a, b, c) >= 0, part.is_part_of(whole, a, b, c)
+pub proof fn part_has_no_more(part: Zone, whole: Zone, a: SpecPoint, b: SpecPoint, c: SpecPoint) {
+  require turn(a, b, c) >= 0, part.is_part_of(whole, a, b, c)
   decreases (part.splits() + whole.splits(), crossings(next_border(part, whole), a, b, c))
   claim not whole.triangle(a, b, c).is_below(part.triangle(a, b, c))
 

@@ -17,7 +17,7 @@ proof fn fan_differs_at_ends(zone: Zone, apex: Point, corners: [Corner], end: Po
 
   if corners.last() is some(last) {
     fan_differs_at_ends(zone, apex, corners[..corners.size - 1], last.point)
-    zones.return_sweeps_nothing(zone, apex.spot(), end.spot())
+    zones.return_sweeps_nothing(zone, apex.value(), end.value())
   }
 
   rational.compare_sums(direct, fanned)
@@ -50,8 +50,8 @@ proof fn fan_is_positive(apex: Point, corners: [Corner], end: Point, base: Int) 
   if corners.last() is some(last) {
     path = corners[..corners.size - 1]
     fan_is_positive(apex, path, last.point, base)
-    plane.spots_stand_for_points(last.point, end, apex)
-    plane.wedges_add_up(apex.spot(), last.point.spot(), end.spot())
+    spec_plane.turn_starts_anywhere(last.point.value(), end.value(), apex.value())
+    spec_plane.sweeps_add_up(apex.value(), last.point.value(), end.value())
     rational.plus_keeps_sign(
       fan(:everything, apex, path, last.point),
       triangle(:everything, apex, last.point, end),
@@ -151,7 +151,7 @@ proof fn step_keeps_inner_triangle(
   if line.at(corner.point) < 0 and line.at(end) >= 0 {
     exit = before[before.size - 1].point
     entry = if line.at(end) == 0 { end } else { kept[kept.size - 1].point }
-    zones.triangle_is_flat(zone, line.boundary(), apex.spot(), exit.spot(), entry.spot())
+    zones.triangle_is_flat(zone, line.value(), apex.value(), exit.value(), entry.value())
     rational.zero_adds_nothing(so_far, triangle(zone, apex, exit, entry))
   }
 }

@@ -1,52 +1,8 @@
 // The facts of geometry that the proofs about polygons rest on.
 part of plane
 
-// Whether the point is strictly on one side of the line, and the corner isn't on that side.
-pub spec fn Line.separates(self, corner: Point, point: Point) -> Bool {
-  @at(corner) <= 0 < @at(point) or @at(point) < 0 <= @at(corner)
-}
-
-// Seen from a point, whatever is beyond a line is within half a turn, so left turns there add up.
-pub proof fn turns_add_up(line: Line, first: Point, second: Point, third: Point, point: Point) {
-  require line.separates(first, point), line.separates(second, point), line.separates(third, point)
-  require turn(first, second, point) > 0, turn(second, third, point) > 0
-  claim turn(first, third, point) > 0
-
-  prove turn(first, third, point) * depth(line, point, second)
-    == turn(first, second, point) * depth(line, point, third)
-      + turn(second, third, point) * depth(line, point, first)
-}
-
-// How much further inside the line `near` is than `far`, times a positive number.
 spec fn depth(line: Line, near: Point, far: Point) -> Int {
-  line.at(near) * far.w.value() - line.at(far) * near.w.value()
-}
-
-// A line that only a proof works out, so that its numbers needn't be Wholes.
-pub spec data Boundary { a: Int, b: Int, c: Int }
-
-pub spec fn Boundary.at(self, point: Point) -> Int {
-  opaque
-  @a * point.x.value() + @b * point.y.value() + @c * point.w.value()
-}
-
-pub proof fn turns_add_up_within(
-  boundary: Boundary,
-  first: Point,
-  second: Point,
-  third: Point,
-  point: Point,
-) {
-  spec (outside, w) = (boundary.at(point), point.w.value())
-
-  require outside < 0, boundary.at(first) >= 0, boundary.at(second) >= 0, boundary.at(third) >= 0
-  require turn(first, second, point) > 0, turn(second, third, point) > 0
-
-  claim turn(first, third, point) > 0
-
-  prove turn(first, third, point) * (boundary.at(second) * w - outside * second.w.value())
-    == turn(first, second, point) * (boundary.at(third) * w - outside * third.w.value())
-      + turn(second, third, point) * (boundary.at(first) * w - outside * first.w.value())
+  line.value().depth(near.value(), far.value())
 }
 
 // Whether scale * middle == from_weight * from + to_weight * to.

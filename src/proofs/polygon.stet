@@ -57,12 +57,13 @@ proof fn skip_corner(polygon: Polygon, line: Line, kept: [Corner], skipped: Poin
   prove every point: Point {
     if polygon.surrounds(point) and line.at(point) > 0 { passes_around(kept, end, point) }
   } by {
-    plane.turns_add_up(line, kept[kept.size - 1].point, skipped, end, point)
+    last = kept[kept.size - 1].point
+    spec_plane.turns_add_up(line.value(), last.value(), skipped.value(), end.value(), point.value())
   }
 }
 
-spec fn is_cut_off(polygon: Polygon, line: Line, point: Point) -> Bool {
-  every corner in polygon.corners { line.separates(corner.point, point) }
+spec fn is_cut_off(polygon: Polygon, line: SpecLine, point: Point) -> Bool {
+  every corner in polygon.corners { line.separates(corner.point.value(), point.value()) }
 }
 
 // No line separates a polygon's corners from a point that it surrounds. If one did, the turns
@@ -70,72 +71,41 @@ spec fn is_cut_off(polygon: Polygon, line: Line, point: Point) -> Bool {
 proof fn inside_is_never_cut_off(polygon: Polygon) {
   claim every line: Line {
     every point: Point {
-      not (polygon.surrounds(point) and is_cut_off(polygon, line, point))
-    }
-  }
-
-  prove every line: Line {
-    every point: Point {
-      if polygon.surrounds(point) { not is_cut_off(polygon, line, point) }
+      if polygon.surrounds(point) {
+        (if line.at(point) > 0 { reaches_inside(polygon.corners, line) })
+          and (if line.at(point) < 0 { not are_within(polygon.corners, line) })
+      }
     }
   } by {
-    if is_cut_off(polygon, line, point) {
-      turns_from_first(polygon, line, point, polygon.corners.size - 1)
+    if is_cut_off(polygon, line.value(), point) {
+      turns_from_first(polygon, line.value(), point, polygon.corners.size - 1)
     }
   }
 }
 
-proof fn turns_from_first(polygon: Polygon, line: Line, point: Point, index: Int) {
-  require polygon.surrounds(point),
-    is_cut_off(polygon, line, point),
-    0 <= index < polygon.corners.size
-  claim turn(
-    polygon.corners[0].point,
-    edge_end(polygon.corners, index, polygon.corners[0].point),
-    point,
-  ) > 0
+proof fn turns_from_first(polygon: Polygon, line: SpecLine, point: Point, index: Int) {
+  spec (first, end) = (polygon.corners[0].point, polygon.end_of(index))
+
+  require polygon.surrounds(point), is_cut_off(polygon, line, point)
+  require 0 <= index < polygon.corners.size
+
+  claim turn(first, end, point) > 0
 
   if index > 0 {
-    first = polygon.corners[0].point
+    start = polygon.corners[index].point
     turns_from_first(polygon, line, point, index - 1)
-    plane.turns_add_up(
-      line,
-      first,
-      polygon.corners[index].point,
-      edge_end(polygon.corners, index, first),
-      point,
-    )
+    spec_plane.turns_add_up(line, first.value(), start.value(), end.value(), point.value())
   }
 }
 
-// A point that a polygon surrounds is within any boundary that all of its corners are within.
-pub proof fn inside_follows_corners(polygon: Polygon, boundary: plane.Boundary, point: Point) {
+// A point that a polygon surrounds is within any line that all of its corners are within.
+pub proof fn inside_follows_corners(polygon: Polygon, line: SpecLine, point: Point) {
   require polygon.surrounds(point),
-    every corner in polygon.corners { boundary.at(corner.point) >= 0 }
-  claim boundary.at(point) >= 0
+    every corner in polygon.corners { line.at(corner.point.value()) >= 0 }
+  claim line.at(point.value()) >= 0
 
-  if boundary.at(point) < 0 {
-    turns_within(polygon, boundary, point, polygon.corners.size - 1)
-  }
-}
-
-proof fn turns_within(polygon: Polygon, boundary: plane.Boundary, point: Point, index: Int) {
-  spec first = polygon.corners[0].point
-
-  require polygon.surrounds(point), boundary.at(point) < 0, 0 <= index < polygon.corners.size
-  require every corner in polygon.corners { boundary.at(corner.point) >= 0 }
-
-  claim turn(first, polygon.end_of(index), point) > 0
-
-  if index > 0 {
-    turns_within(polygon, boundary, point, index - 1)
-    plane.turns_add_up_within(
-      boundary,
-      first,
-      polygon.corners[index].point,
-      polygon.end_of(index),
-      point,
-    )
+  if line.at(point.value()) < 0 {
+    turns_from_first(polygon, line, point, polygon.corners.size - 1)
   }
 }
 

@@ -1,20 +1,20 @@
 // Why what's left of a polygon has just the area that it had outside the shape that's taken away.
 part of polygon
 
-// Whether the spot is strictly inside the polygon.
-pub spec fn Polygon.encloses(self, spot: Spot) -> Bool {
+// Whether the point is strictly inside the polygon.
+pub spec fn Polygon.encloses(self, point: SpecPoint) -> Bool {
   opaque
-  every boundary: Boundary {
-    if (every corner in @corners { boundary.on(corner.point.spot()) >= 0 }) {
-      boundary.on(spot) > 0 or boundary.is_everywhere()
+  every line: SpecLine {
+    if (every corner in @corners { line.at(corner.point.value()) >= 0 }) {
+      line.at(point) > 0 or line.is_everywhere()
     }
   }
 }
 
-// Whether, inside the polygon, the whole has each spot that the part has.
+// Whether, inside the polygon, the whole has each point that the part has.
 pub spec fn is_part_in(polygon: Polygon, part: Zone, whole: Zone) -> Bool {
-  every spot: Spot {
-    if polygon.encloses(spot) and part.has(spot) { whole.has(spot) }
+  every point: SpecPoint {
+    if polygon.encloses(point) and part.has(point) { whole.has(point) }
   }
 }
 
@@ -58,17 +58,17 @@ proof fn blade_has_no_more(polygon: Polygon, part: Zone, whole: Zone, index: Int
 
   edge_bounds_polygon(polygon, index)
   plane.inner_side_is_left(polygon.corners[index].onward, from, to, apex)
-  plane.spots_stand_for_points(from, to, apex)
-  prove every spot: Spot {
-    if spot.is_amid(apex.spot(), from.spot(), to.spot()) { polygon.encloses(spot) }
+  spec_plane.turn_starts_anywhere(from.value(), to.value(), apex.value())
+  prove every point: SpecPoint {
+    if point.is_amid(apex.value(), from.value(), to.value()) { polygon.encloses(point) }
   }
 
-  zones.part_has_no_more(part, whole, apex.spot(), from.spot(), to.spot())
+  zones.part_has_no_more(part, whole, apex.value(), from.value(), to.value())
 }
 
-pub proof fn same_spots_have_same_area(polygon: Polygon, one: Zone, other: Zone) {
-  require every spot: Spot {
-    if polygon.encloses(spot) { one.has(spot) == other.has(spot) }
+pub proof fn same_points_have_same_area(polygon: Polygon, one: Zone, other: Zone) {
+  require every point: SpecPoint {
+    if polygon.encloses(point) { one.has(point) == other.has(point) }
   }
 
   claim polygon.measure_in(one) == polygon.measure_in(other)
@@ -78,13 +78,13 @@ pub proof fn same_spots_have_same_area(polygon: Polygon, one: Zone, other: Zone)
   rational.order_is_total(polygon.measure_in(one), polygon.measure_in(other))
 }
 
-pub proof fn spots_are_beyond(polygon: Polygon, line: Line) {
+pub proof fn points_are_beyond(polygon: Polygon, line: Line) {
   require polygon.is_beyond(line)
-  claim every spot: Spot {
-    if polygon.encloses(spot) { line.boundary().on(spot) < 0 }
+  claim every point: SpecPoint {
+    if polygon.encloses(point) { line.value().at(point) < 0 }
   }
 
-  prove every corner in polygon.corners { line.boundary().flipped().on(corner.point.spot()) >= 0 }
+  prove every corner in polygon.corners { line.value().flipped().at(corner.point.value()) >= 0 }
 }
 
 pub proof fn one_piece_has_its_share(piece: Polygon) {
@@ -106,18 +106,18 @@ proof fn clear_piece_loses_nothing(piece: Polygon, edges: [Line]) {
 proof fn shape_takes_nothing(piece: Polygon, edges: [Line], index: Int) {
   require 0 <= index < edges.size, piece.is_beyond(edges[index])
   claim every zone: Zone {
-    piece.measure_in(zone.without(boundaries(edges))) == piece.measure_in(zone)
+    piece.measure_in(zone.without(values_of(edges))) == piece.measure_in(zone)
   } by {
-    spots_are_beyond(piece, edges[index])
-    same_spots_have_same_area(piece, zone, zone.without(boundaries(edges)))
+    points_are_beyond(piece, edges[index])
+    same_points_have_same_area(piece, zone, zone.without(values_of(edges)))
   }
 }
 
 proof fn shape_takes_all(piece: Polygon, edges: [Line], zone: Zone) {
   require every edge in edges { are_within(piece.corners, edge) }
-  claim piece.measure_in(zone.without(boundaries(edges))) == rational.zero()
+  claim piece.measure_in(zone.without(values_of(edges))) == rational.zero()
 
-  same_spots_have_same_area(piece, :nothing, zone.without(boundaries(edges)))
+  same_points_have_same_area(piece, :nothing, zone.without(values_of(edges)))
   nothing_has_no_area(piece.corners, piece.corners[0].point)
 }
 
@@ -150,7 +150,7 @@ spec fn is_shared_in(
   rest: Polygon,
 ) -> Bool {
   opaque
-  open = zone.without(boundaries(edges))
+  open = zone.without(values_of(edges))
   total_in(zone, pieces).plus(rest.measure_in(zone)) == polygon.measure_in(zone)
     and total_in(zone, pieces).plus(rest.measure_in(open)) == polygon.measure_in(open)
 }
@@ -170,7 +170,7 @@ proof fn uncut_rest_keeps_shares(
 
   claim if rest.is_beyond(edges[done]) { has_area_outside([polygon], [polygon], edges) } by {
     prove every zone: Zone {
-      polygon.measure_in(zone.without(boundaries(edges))) == polygon.measure_in(zone)
+      polygon.measure_in(zone.without(values_of(edges))) == polygon.measure_in(zone)
     } by {
       prove is_shared_in(zone, polygon, edges, pieces, rest)
       shape_takes_nothing(rest, edges, done)
@@ -195,7 +195,7 @@ proof fn cut_keeps_shares(
   prove every zone: Zone {
     is_shared_in(zone, polygon, edges, pieces + [outside], inside)
   } by {
-    (open, total) = (zone.without(boundaries(edges)), total_in(zone, pieces))
+    (open, total) = (zone.without(values_of(edges)), total_in(zone, pieces))
     prove outside.measure_in(open) == outside.measure_in(zone) by {
       shape_takes_nothing(outside, edges, done)
     }
@@ -211,7 +211,7 @@ proof fn last_rest_is_taken(polygon: Polygon, edges: [Line], pieces: [Polygon], 
   claim has_area_outside(pieces, [polygon], edges)
 
   prove every zone: Zone {
-    total_in(zone, pieces) == polygon.measure_in(zone.without(boundaries(edges)))
+    total_in(zone, pieces) == polygon.measure_in(zone.without(values_of(edges)))
   } by {
     prove is_shared_in(zone, polygon, edges, pieces, rest)
     shape_takes_all(rest, edges, zone)
@@ -246,9 +246,9 @@ proof fn next_piece_loses_the_shape(
   prove left == before + left[before.size..]
     and pieces[..done + 1] == pieces[..done] + [pieces[done]]
   prove every zone: Zone {
-    total_in(zone, left) == total_in(zone.without(boundaries(edges)), pieces[..done + 1])
+    total_in(zone, left) == total_in(zone.without(values_of(edges)), pieces[..done + 1])
   } by {
     shares_join(zone, before, left[before.size..])
-    shares_join(zone.without(boundaries(edges)), pieces[..done], [pieces[done]])
+    shares_join(zone.without(values_of(edges)), pieces[..done], [pieces[done]])
   }
 }

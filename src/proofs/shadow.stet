@@ -31,15 +31,15 @@ pub spec fn seen_from(
   height: Int,
   light_height: Int,
   sign: Int,
-) -> Boundary {
+) -> SpecLine {
   opaque
 
   claim every sample: Point {
-    result.at(sample) == sign * ray_side(edge, height, light_height, sample, target)
+    result.at(sample.value()) == sign * ray_side(edge, height, light_height, sample, target)
   }
 
   (a, b, w) = (sign * edge.a.value(), sign * edge.b.value(), target.w.value())
-  Boundary {
+  SpecLine {
     a: a * (light_height - height) * w,
     b: b * (light_height - height) * w,
     c: height * (a * target.x.value() + b * target.y.value())
@@ -54,11 +54,11 @@ pub spec fn seen_by(
   height: Int,
   light_height: Int,
   sign: Int,
-) -> Boundary {
+) -> SpecLine {
   opaque
 
   claim every target: Point {
-    result.at(target) == sign * ray_side(edge, height, light_height, sample, target)
+    result.at(target.value()) == sign * ray_side(edge, height, light_height, sample, target)
   } by {
     prove ray_side(edge, height, light_height, sample, target)
       == ray_side(edge, light_height - height, light_height, target, sample)
@@ -92,7 +92,7 @@ proof fn next_blocker_takes_its_area(
   pieces: [Polygon],
 ) {
   require 0 <= done < blockers.size, is_in_reach(blockers[done], light)
-  require polygon.boundaries(edges) == silhouette(blockers[done], light, sample)
+  require polygon.values_of(edges) == silhouette(blockers[done], light, sample)
   require has_open_area(before, light, blockers[..done], sample)
   require polygon.has_area_outside(pieces, before, edges)
     or (pieces == before and any edge in edges { light.outline.is_beyond(edge) })
@@ -102,10 +102,10 @@ proof fn next_blocker_takes_its_area(
     polygon.total_in(zone, pieces)
       == light.outline.measure_in(left_open(zone, light, blockers[..done + 1], sample))
   } by {
-    open = left_open(zone.without(polygon.boundaries(edges)), light, blockers[..done], sample)
+    open = left_open(zone.without(polygon.values_of(edges)), light, blockers[..done], sample)
     if edges.find_where(edge => light.outline.is_beyond(edge)) is some(index) {
-      polygon.spots_are_beyond(light.outline, edges[index])
-      polygon.same_spots_have_same_area(
+      polygon.points_are_beyond(light.outline, edges[index])
+      polygon.same_points_have_same_area(
         light.outline,
         open,
         left_open(zone, light, blockers[..done], sample),
@@ -122,5 +122,5 @@ proof fn nothing_reopens(light: Light, blockers: [Blocker], done: Int, sample: P
   claim light.outline.measure_in(open) == rational.zero()
 
   again = left_open(open, light, blockers[..done], sample)
-  polygon.same_spots_have_same_area(light.outline, open, again)
+  polygon.same_points_have_same_area(light.outline, open, again)
 }

@@ -3,21 +3,23 @@ part of polygon
 
 // The signed area of the zone's part of a triangle.
 spec fn triangle(zone: Zone, apex: Point, from: Point, to: Point) -> Rational {
-  zone.triangle(apex.spot(), from.spot(), to.spot())
+  zone.triangle(apex.value(), from.value(), to.value())
 }
 
-spec fn swept(zone: Zone, from: Point, to: Point) -> Rational { zone.swept(from.spot(), to.spot()) }
+spec fn swept(zone: Zone, from: Point, to: Point) -> Rational {
+  zone.swept(from.value(), to.value())
+}
 
 // The triangle that the apex makes with the part of an edge that's inside the line.
 spec fn inner_triangle(zone: Zone, line: Line, apex: Point, from: Point, to: Point) -> Rational {
   opaque
   if line.at(from) >= 0 and line.at(to) >= 0 { return triangle(zone, apex, from, to) }
   if line.at(from) <= 0 and line.at(to) <= 0 { return rational.zero() }
-  cut = line.boundary().cut(from.spot(), to.spot())
+  cut = line.value().cut(from.value(), to.value())
   if line.at(from) > 0 {
-    zone.triangle(apex.spot(), from.spot(), cut)
+    zone.triangle(apex.value(), from.value(), cut)
   } else {
-    zone.triangle(apex.spot(), cut, to.spot())
+    zone.triangle(apex.value(), cut, to.value())
   }
 }
 
@@ -39,33 +41,33 @@ proof fn crossing_ends_inner_triangle(
       triangle(zone, apex, middle, to)
     }
 
-  prove not carrier.boundary().is_everywhere()
+  prove not carrier.value().is_everywhere()
 
   any_cut_will_do(
     zone,
-    line.boundary(),
-    carrier.boundary(),
-    apex.spot(),
-    from.spot(),
-    middle.spot(),
-    to.spot(),
+    line.value(),
+    carrier.value(),
+    apex.value(),
+    from.value(),
+    middle.value(),
+    to.value(),
   )
 }
 
-// Any spot that's on both an edge's carrier and the border can stand for the cut.
+// Any point that's on both an edge's carrier and the border can stand for the cut.
 proof fn any_cut_will_do(
   zone: Zone,
-  border: Boundary,
-  carrier: Boundary,
-  apex: Spot,
-  from: Spot,
-  middle: Spot,
-  to: Spot,
+  border: SpecLine,
+  carrier: SpecLine,
+  apex: SpecPoint,
+  from: SpecPoint,
+  middle: SpecPoint,
+  to: SpecPoint,
 ) {
   spec cut = border.cut(from, to)
 
-  require border.on(from).sign() != border.on(to).sign(), carrier.carries(from, middle, to)
-  require border.on(apex) == 0, border.on(middle) == 0
+  require border.at(from).sign() != border.at(to).sign(), carrier.carries(from, middle, to)
+  require border.at(apex) == 0, border.at(middle) == 0
 
   claim zone.triangle(apex, from, cut) == zone.triangle(apex, from, middle) by {
     rational.compare_sums(zone.triangle(apex, from, cut), zone.triangle(apex, from, middle))
@@ -98,7 +100,7 @@ proof fn sides_share_triangle(
 
   claim shares == triangle(zone, apex, from, to)
 
-  (border, tip, start, end) = (line.boundary(), apex.spot(), from.spot(), to.spot())
+  (border, tip, start, end) = (line.value(), apex.value(), from.value(), to.value())
   unfold inner_triangle(zone, line, apex, from, to)
   unfold inner_triangle(zone, flipped, apex, from, to)
   if line.at(from) == 0 and line.at(to) == 0 {
@@ -107,8 +109,8 @@ proof fn sides_share_triangle(
 
   if line.at(from) < 0 < line.at(to) or line.at(to) < 0 < line.at(from) {
     cut = border.cut(start, end)
-    prove flipped.boundary().cut(start, end) == cut
-    zones.steps_add_up(zone, plane.carrier_of(start, end, start), start, cut, end)
+    prove flipped.value().cut(start, end) == cut
+    zones.steps_add_up(zone, spec_plane.carrier_of(start, end, start), start, cut, end)
     zones.return_sweeps_nothing(zone, cut, tip)
   }
 
