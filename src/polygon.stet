@@ -411,6 +411,8 @@ pub proof fn a_cut_keeps_the_area(
     outside.measure().plus(inside.measure()) == polygon.measure()
   } by {
     parts_add_up(polygon, line, flipped, inside, outside)
+    prove outside.measure_in(:everything).plus(inside.measure_in(:everything))
+      == polygon.measure_in(:everything)
   }
 }
 
@@ -450,7 +452,6 @@ pub fn Polygon.subtract(self, edges: [Line]) -> List<Polygon> {
 
   var pieces = List<Polygon>(), rest = self
   for done, edge in edges {
-    invariant total_measure(pieces).plus(rest.measure()) == @measure()
     invariant is_tiled_so_far(self, edges, done, pieces, rest)
 
     // All of the area that's inside the shape is still in the rest.
@@ -463,7 +464,6 @@ pub fn Polygon.subtract(self, edges: [Line]) -> List<Polygon> {
     // If nothing is left then the shape missed the polygon, which is best kept in one piece.
     inside = rest.clip(edge) else return [self]
     proof parts_add_up(rest, edge, flipped, inside, outside)
-    proof rational.plus_associates(total_measure(pieces), outside.measure(), inside.measure())
     proof cut_keeps_tiling(self, edges, done, pieces, rest, inside, outside)
     proof cut_keeps_shares(self, edges, done, pieces, rest, inside, outside)
     pieces.push(outside)
@@ -471,7 +471,6 @@ pub fn Polygon.subtract(self, edges: [Line]) -> List<Polygon> {
   }
 
   proof last_rest_is_taken(self, edges, pieces, rest)
-  proof a_piece_adds_area(total_measure(pieces), rest)
   pieces
 }
 

@@ -110,8 +110,6 @@ pub proof fn tops_add(a: Int, b: Int, bottom: Int) {
   ratios_are_equal(a * bottom + b * bottom, bottom * bottom, a + b, bottom)
 }
 
-pub proof fn plus_commutes(x: Rational, y: Rational) { claim x.plus(y) == y.plus(x) }
-
 pub proof fn plus_associates(x: Rational, y: Rational, z: Rational) {
   claim x.plus(y).plus(z) == x.plus(y.plus(z))
 

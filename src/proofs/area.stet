@@ -302,7 +302,6 @@ proof fn parts_add_up(
   require reaches_inside(polygon.corners, flipped)
   require has_inner_area(inside, polygon, line), has_inner_area(outside, polygon, flipped)
   claim is_shared_out(polygon, inside, outside)
-  claim outside.measure().plus(inside.measure()) == polygon.measure()
 
   if inside.corners.find_where(corner => line.at(corner.point) == 0) is some(index) {
     apex = inside.corners[index].point
@@ -313,9 +312,6 @@ proof fn parts_add_up(
       sides_share_fan(zone, polygon, line, flipped, apex, polygon.corners.size)
     }
   }
-
-  prove outside.measure_in(:everything).plus(inside.measure_in(:everything))
-    == polygon.measure_in(:everything)
 }
 
 // Whether two parts have the polygon's area between them, in any zone.

@@ -87,12 +87,6 @@ pub proof fn points_are_beyond(polygon: Polygon, line: Line) {
   prove every corner in polygon.corners { line.value().flipped().at(corner.point.value()) >= 0 }
 }
 
-pub proof fn one_piece_has_its_share(piece: Polygon) {
-  claim every zone: Zone { total_in(zone, [piece]) == piece.measure_in(zone) } by {
-    rational.zero_adds_nothing(piece.measure_in(zone), rational.zero())
-  }
-}
-
 proof fn clear_piece_loses_nothing(piece: Polygon, edges: [Line]) {
   claim if (any edge in edges { piece.is_beyond(edge) }) {
     has_area_outside([piece], [piece], edges)
@@ -209,6 +203,10 @@ proof fn cut_keeps_shares(
 proof fn last_rest_is_taken(polygon: Polygon, edges: [Line], pieces: [Polygon], rest: Polygon) {
   require is_shared_so_far(polygon, edges, edges.size, pieces, rest)
   claim has_area_outside(pieces, [polygon], edges)
+  claim total_measure(pieces).is_below(polygon.measure()) by {
+    prove is_shared_in(:everything, polygon, edges, pieces, rest)
+    a_piece_adds_area(total_measure(pieces), rest)
+  }
 
   prove every zone: Zone {
     total_in(zone, pieces) == polygon.measure_in(zone.without(values_of(edges)))
