@@ -39,7 +39,7 @@ fn edge_of(outline: Polygon, index: Int) -> Edge {
 }
 
 spec fn is_in_beam(light: Light, cell: Polygon, sample: Point, target: Point) -> Bool {
-  cell.surrounds(sample) and light.outline.surrounds(target)
+  cell.strictly_contains(sample) and light.outline.strictly_contains(target)
 }
 
 spec fn hits(sheet: Sheet, light: Light, sample: Point, target: Point) -> Bool {

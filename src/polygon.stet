@@ -61,20 +61,21 @@ pub spec fn reaches_inside(corners: [Corner], line: Line) -> Bool {
 }
 
 // Whether the point is strictly inside the polygon.
-pub spec fn Polygon.surrounds(self, point: Point) -> Bool {
+pub spec fn Polygon.strictly_contains(self, point: Point) -> Bool {
   opaque
   passes_around(@corners, @corners[0].point, point)
 }
 
 // Whether the point is inside the polygon or on its border. This goes by the corners' points alone.
-pub spec fn Polygon.covers(self, point: Point) -> Bool {
+pub spec fn Polygon.contains_or_touches(self, point: Point) -> Bool {
   opaque
   every index, corner in @corners { turn(corner.point, @end_of(index), point) >= 0 }
 }
 
 // The corners' lines enclose the same shape that their points do.
 pub proof fn edges_face_inward(polygon: Polygon, point: Point) {
-  claim polygon.covers(point) == every corner in polygon.corners { corner.onward.at(point) >= 0 }
+  claim polygon.contains_or_touches(point)
+    == every corner in polygon.corners { corner.onward.at(point) >= 0 }
 
   prove every index, corner in polygon.corners {
     turn(corner.point, polygon.end_of(index), point).sign() == corner.onward.at(point).sign()
@@ -87,11 +88,11 @@ pub proof fn edges_face_inward(polygon: Polygon, point: Point) {
 // Whether the point is strictly inside the polygon, or else a line separates it from every corner.
 pub spec fn Polygon.is_off_border(self, point: Point) -> Bool {
   opaque
-  @surrounds(point) or any line: Line { are_within(@corners, line) and line.at(point) < 0 }
+  @strictly_contains(point) or any line: Line { are_within(@corners, line) and line.at(point) < 0 }
 }
 
 // Whether the point is inside the shape that has these edges, or on its border.
-pub spec fn is_inside(edges: [Line], point: Point) -> Bool {
+pub spec fn edges_contain_or_touch(edges: [Line], point: Point) -> Bool {
   every edge in edges { edge.at(point) >= 0 }
 }
 
@@ -102,12 +103,12 @@ pub spec fn is_off(lines: [Line], point: Point) -> Bool {
 
 // Whether no point at all is outside the shape that has these edges.
 pub spec fn is_boundless(edges: [Line]) -> Bool {
-  every point: Point { is_inside(edges, point) }
+  every point: Point { edges_contain_or_touch(edges, point) }
 }
 
 // How many of the pieces have the point strictly inside them.
 pub spec fn holders(pieces: [Polygon], point: Point) -> Int {
-  pieces.count(piece => piece.surrounds(point))
+  pieces.count(piece => piece.strictly_contains(point))
 }
 
 pub spec fn is_off_borders(pieces: [Polygon], point: Point) -> Bool {
@@ -226,8 +227,8 @@ fn previous(index: Int, size: Int) -> Int {
 
 pub fn Polygon.edges(self) -> List<Line> { @corners.map(corner => corner.onward) }
 
-// Whether the point is inside the polygon or on its border.
-pub fn Polygon.has(self, point: Point) -> Bool {
+// Whether the point is inside the polygon or on its border. This goes by the edges' lines.
+pub fn Polygon.edges_contain_or_touch(self, point: Point) -> Bool {
   @corners.all(corner => corner.onward.side(point) >= 0)
 }
 
@@ -344,9 +345,9 @@ fn Polygon.clip(self, line: Line) -> Polygon? {
   claim if result is some(part) { stays_within(part.corners, @corners, line) }
   claim every point: Point {
     if @is_off_border(point) and line.at(point) != 0 {
-      is_kept = @surrounds(point) and line.at(point) > 0
+      is_kept = @strictly_contains(point) and line.at(point) > 0
       if result is some(part) {
-        part.surrounds(point) == is_kept and part.is_off_border(point)
+        part.strictly_contains(point) == is_kept and part.is_off_border(point)
       } else {
         not is_kept
       }
@@ -425,7 +426,9 @@ pub spec fn Polygon.is_beyond(self, line: Line) -> Bool {
 pub fn Polygon.is_clear_of(self, edges: [Line]) -> Bool {
   claim if result {
     every point: Point {
-      not (@surrounds(point) and is_off(edges, point) and is_inside(edges, point))
+      not (@strictly_contains(point)
+        and is_off(edges, point)
+        and edges_contain_or_touch(edges, point))
     }
   }
 
@@ -442,7 +445,7 @@ pub fn Polygon.is_clear_of(self, edges: [Line]) -> Bool {
 pub fn Polygon.subtract(self, edges: [Line]) -> List<Polygon> {
   claim every point: Point {
     if @is_off_border(point) and is_off(edges, point) {
-      tiles(result, point, @surrounds(point) and not is_inside(edges, point))
+      tiles(result, point, @strictly_contains(point) and not edges_contain_or_touch(edges, point))
     }
   }
 
@@ -479,7 +482,7 @@ pub fn subtract_from_each(take pieces: List<Polygon>, edges: [Line]) -> List<Pol
   claim every point: Point {
     if is_off(edges, point) and is_off_borders(old pieces, point) {
       holders(result, point)
-          == (if is_inside(edges, point) { 0 } else { holders(old pieces, point) })
+          == (if edges_contain_or_touch(edges, point) { 0 } else { holders(old pieces, point) })
         and is_off_borders(result, point)
     }
   }

@@ -35,7 +35,9 @@ fn heights_to_try(light: Light, blockers: [Blocker], cell: Polygon) -> List<Whol
   var heights = List<Whole>()
   for blocker in blockers {
     if blocker.height.sign() < 0 or blocker.height.compare(light.height) > 0 { continue }
-    if blocker.outline.has(plane.part_way(sample, target, blocker.height, light.height)) {
+    if blocker.outline.edges_contain_or_touch(
+      plane.part_way(sample, target, blocker.height, light.height)
+    ) {
       heights.push_unique(blocker.height)
     }
   }
@@ -53,7 +55,8 @@ fn cover(parts: [Blocker], take region: Polygon) -> Bool {
   var gaps: List<Polygon> = [region]
   while gaps.pop() is some(gap) {
     middle = gap.inner_point()
-    part = parts.first_where(blocker => blocker.outline.has(middle)) else return false
+    part =
+      parts.first_where(blocker => blocker.outline.edges_contain_or_touch(middle)) else return false
     gaps.append(gap.subtract(part.outline.edges()))
   }
 

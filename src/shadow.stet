@@ -25,7 +25,7 @@ pub fn visible_fraction(light: Light, blockers: [Blocker], sample: Point) -> Fra
   // One point that the sample sees keeps it out of full shadow, and one that's hidden keeps it out
   // of full light.
   claim every target: Point {
-    if light.outline.surrounds(target) and is_off_borders(light, blockers, sample, target) {
+    if light.outline.strictly_contains(target) and is_off_borders(light, blockers, sample, target) {
       if sees(light, blockers, sample, target) {
         result.top() > 0
       } else {
@@ -41,7 +41,7 @@ pub fn visible_fraction(light: Light, blockers: [Blocker], sample: Point) -> Fra
 
 spec fn is_covered_on_floor(blockers: [Blocker], sample: Point) -> Bool {
   any blocker in blockers {
-    blocker.height.value() == 0 and blocker.outline.covers(sample)
+    blocker.height.value() == 0 and blocker.outline.contains_or_touches(sample)
   }
 }
 
@@ -238,7 +238,7 @@ pub spec fn is_in_reach(blocker: Blocker, light: Light) -> Bool {
 
 // Whether the target is on the light, and the ray from the sample to it passes through no blocker.
 spec fn sees(light: Light, blockers: [Blocker], sample: Point, target: Point) -> Bool {
-  light.outline.surrounds(target)
+  light.outline.strictly_contains(target)
     and every blocker in blockers { not hides(blocker, light, sample, target) }
 }
 
@@ -261,7 +261,7 @@ pub proof fn a_blocker_hides_what_it_covers(
 
   require 0 <= height <= light_height, plane.is_part_way(sample, hit, target, height, light_height)
 
-  claim hides(blocker, light, sample, target) == blocker.outline.covers(hit)
+  claim hides(blocker, light, sample, target) == blocker.outline.contains_or_touches(hit)
 
   polygon.edges_face_inward(blocker.outline, hit)
   prove every edge: Line {
@@ -287,14 +287,14 @@ spec fn grazes(blocker: Blocker, light: Light, sample: Point, target: Point) -> 
 fn project_outline(blocker: Blocker, light: Light, sample: Point) -> List<Line> {
   proved require is_in_reach(blocker, light)
   claim every target: Point {
-    polygon.is_inside(result, target) == hides(blocker, light, sample, target)
+    polygon.edges_contain_or_touch(result, target) == hides(blocker, light, sample, target)
   }
 
   claim every target: Point {
     polygon.is_off(result, target) or grazes(blocker, light, sample, target)
   }
 
-  claim if blocker.height.value() == 0 and blocker.outline.covers(sample) {
+  claim if blocker.height.value() == 0 and blocker.outline.contains_or_touches(sample) {
     polygon.is_boundless(result)
   }
 

@@ -159,7 +159,7 @@ pub spec fn SpecLine.holds(self, a: SpecPoint, b: SpecPoint, c: SpecPoint) -> Bo
 }
 
 // Whether the point is strictly inside a triangle.
-pub spec fn SpecPoint.is_amid(self, a: SpecPoint, b: SpecPoint, c: SpecPoint) -> Bool {
+pub spec fn SpecPoint.is_strictly_amid(self, a: SpecPoint, b: SpecPoint, c: SpecPoint) -> Bool {
   opaque
   every line: SpecLine {
     if line.holds(a, b, c) { line.at(self) > 0 or line.is_everywhere() }
@@ -170,7 +170,7 @@ pub spec fn middle_of(a: SpecPoint, b: SpecPoint, c: SpecPoint) -> SpecPoint {
   opaque
 
   require turn(a, b, c) != 0
-  claim result.is_amid(a, b, c)
+  claim result.is_strictly_amid(a, b, c)
 
   prove every line: SpecLine { not line.carries(a, b, c) } by { carried_is_straight(line, a, b, c) }
 

@@ -61,7 +61,7 @@ pub spec fn Zone.triangle(self, a: SpecPoint, b: SpecPoint, c: SpecPoint) -> Rat
 pub spec fn Zone.is_part_of(self, other: Zone, a: SpecPoint, b: SpecPoint, c: SpecPoint) -> Bool {
   opaque
   every point: SpecPoint {
-    if point.is_amid(a, b, c) and @has(point) { other.has(point) }
+    if point.is_strictly_amid(a, b, c) and @has(point) { other.has(point) }
   }
 }
 

@@ -70,7 +70,7 @@ pub proof fn area_is_positive(polygon: Polygon) {
     apex = corners[tip].point
     plane.inner_side_is_left(corners[base].onward, corners[base].point, polygon.end_of(base), apex)
     edges_face_inward(polygon, apex)
-    prove polygon.covers(apex)
+    prove polygon.contains_or_touches(apex)
     any_apex_gives_area(:everything, polygon, apex)
     fan_is_positive(apex, corners, corners[0].point, base)
   }

@@ -53,8 +53,13 @@ spec fn is_tiled_so_far(
   opaque
   0 <= done <= edges.size and every point: Point {
     if polygon.is_off_border(point) and is_off(edges, point) {
-      tiles(pieces, point, polygon.surrounds(point) and not is_inside(edges[..done], point))
-        and rest.surrounds(point) == (polygon.surrounds(point) and is_inside(edges[..done], point))
+      tiles(
+        pieces,
+        point,
+        polygon.strictly_contains(point) and not edges_contain_or_touch(edges[..done], point),
+      )
+        and rest.strictly_contains(point)
+          == (polygon.strictly_contains(point) and edges_contain_or_touch(edges[..done], point))
         and rest.is_off_border(point)
     }
   }
@@ -73,8 +78,10 @@ proof fn cut_keeps_tiling(
   require is_tiled_so_far(polygon, edges, done, pieces, rest)
   require every point: Point {
     if rest.is_off_border(point) and edges[done].at(point) != 0 {
-      inside.surrounds(point) == (rest.surrounds(point) and edges[done].at(point) > 0)
-        and outside.surrounds(point) == (rest.surrounds(point) and edges[done].at(point) < 0)
+      inside.strictly_contains(point)
+          == (rest.strictly_contains(point) and edges[done].at(point) > 0)
+        and outside.strictly_contains(point)
+          == (rest.strictly_contains(point) and edges[done].at(point) < 0)
         and inside.is_off_border(point)
         and outside.is_off_border(point)
     }
@@ -84,7 +91,7 @@ proof fn cut_keeps_tiling(
 
   prove every point: Point {
     holders(pieces + [outside], point)
-      == holders(pieces, point) + (if outside.surrounds(point) { 1 } else { 0 })
+      == holders(pieces, point) + (if outside.strictly_contains(point) { 1 } else { 0 })
   }
 }
 
@@ -93,7 +100,8 @@ spec fn is_remainder(pieces: [Polygon], edges: [Line], left: [Polygon]) -> Bool 
   opaque
   every point: Point {
     if is_off(edges, point) and is_off_borders(pieces, point) {
-      holders(left, point) == (if is_inside(edges, point) { 0 } else { holders(pieces, point) })
+      holders(left, point)
+          == (if edges_contain_or_touch(edges, point) { 0 } else { holders(pieces, point) })
         and is_off_borders(left, point)
     }
   }

@@ -24,7 +24,7 @@ spec fn is_clipped_so_far(polygon: Polygon, line: Line, kept: [Corner], end: Poi
 
 spec fn loses_nothing(polygon: Polygon, line: Line, kept: [Corner], end: Point) -> Bool {
   every point: Point {
-    if polygon.surrounds(point) and line.at(point) > 0 { passes_around(kept, end, point) }
+    if polygon.strictly_contains(point) and line.at(point) > 0 { passes_around(kept, end, point) }
   }
 }
 
@@ -49,13 +49,13 @@ proof fn skip_corner(polygon: Polygon, line: Line, kept: [Corner], skipped: Poin
   require line.at(skipped) <= 0, line.at(end) <= 0
   require loses_nothing(polygon, line, kept, skipped)
   require every point: Point {
-    if polygon.surrounds(point) { turn(skipped, end, point) > 0 }
+    if polygon.strictly_contains(point) { turn(skipped, end, point) > 0 }
   }
 
   claim loses_nothing(polygon, line, kept, end)
 
   prove every point: Point {
-    if polygon.surrounds(point) and line.at(point) > 0 { passes_around(kept, end, point) }
+    if polygon.strictly_contains(point) and line.at(point) > 0 { passes_around(kept, end, point) }
   } by {
     last = kept[kept.size - 1].point
     spec_plane.turns_add_up(line.value(), last.value(), skipped.value(), end.value(), point.value())
@@ -66,12 +66,12 @@ spec fn is_cut_off(polygon: Polygon, line: SpecLine, point: Point) -> Bool {
   every corner in polygon.corners { line.separates(corner.point.value(), point.value()) }
 }
 
-// No line separates a polygon's corners from a point that it surrounds. If one did, the turns
-// around the point would add up to a turn from the first corner to itself.
+// No line separates a polygon's corners from a point that's strictly inside it. If one did, the
+// turns around the point would add up to a turn from the first corner to itself.
 proof fn inside_is_never_cut_off(polygon: Polygon) {
   claim every line: Line {
     every point: Point {
-      if polygon.surrounds(point) {
+      if polygon.strictly_contains(point) {
         (if line.at(point) > 0 { reaches_inside(polygon.corners, line) })
           and (if line.at(point) < 0 { not are_within(polygon.corners, line) })
       }
@@ -86,7 +86,7 @@ proof fn inside_is_never_cut_off(polygon: Polygon) {
 proof fn turns_from_first(polygon: Polygon, line: SpecLine, point: Point, index: Int) {
   spec (first, end) = (polygon.corners[0].point, polygon.end_of(index))
 
-  require polygon.surrounds(point), is_cut_off(polygon, line, point)
+  require polygon.strictly_contains(point), is_cut_off(polygon, line, point)
   require 0 <= index < polygon.corners.size
 
   claim turn(first, end, point) > 0
@@ -98,9 +98,9 @@ proof fn turns_from_first(polygon: Polygon, line: SpecLine, point: Point, index:
   }
 }
 
-// A point that a polygon surrounds is within any line that all of its corners are within.
+// A point that's strictly inside a polygon is within any line that all of its corners are within.
 pub proof fn inside_follows_corners(polygon: Polygon, line: SpecLine, point: Point) {
-  require polygon.surrounds(point),
+  require polygon.strictly_contains(point),
     every corner in polygon.corners { line.at(corner.point.value()) >= 0 }
   claim line.at(point.value()) >= 0
 
@@ -114,12 +114,12 @@ pub proof fn inside_follows_corners(polygon: Polygon, line: SpecLine, point: Poi
 proof fn clip_is_exact(polygon: Polygon, part: Polygon, line: Line) {
   require stays_within(part.corners, polygon.corners, line)
   require every point: Point {
-    if polygon.surrounds(point) and line.at(point) > 0 { part.surrounds(point) }
+    if polygon.strictly_contains(point) and line.at(point) > 0 { part.strictly_contains(point) }
   }
 
   claim every point: Point {
     if polygon.is_off_border(point) and line.at(point) != 0 {
-      part.surrounds(point) == (polygon.surrounds(point) and line.at(point) > 0)
+      part.strictly_contains(point) == (polygon.strictly_contains(point) and line.at(point) > 0)
         and part.is_off_border(point)
     }
   }

@@ -1,8 +1,9 @@
 // Why what's left of a polygon has just the area that it had outside the shape that's taken away.
 part of polygon
 
-// Whether the point is strictly inside the polygon.
-pub spec fn Polygon.encloses(self, point: SpecPoint) -> Bool {
+// Whether the point is strictly inside each line that has no corner outside it. So it's the
+// polygon's counterpart of a triangle's `is_strictly_amid`.
+pub spec fn Polygon.hull_strictly_contains(self, point: SpecPoint) -> Bool {
   opaque
   every line: SpecLine {
     if (every corner in @corners { line.at(corner.point.value()) >= 0 }) {
@@ -14,7 +15,7 @@ pub spec fn Polygon.encloses(self, point: SpecPoint) -> Bool {
 // Whether, inside the polygon, the whole has each point that the part has.
 pub spec fn is_part_in(polygon: Polygon, part: Zone, whole: Zone) -> Bool {
   every point: SpecPoint {
-    if polygon.encloses(point) and part.has(point) { whole.has(point) }
+    if polygon.hull_strictly_contains(point) and part.has(point) { whole.has(point) }
   }
 }
 
@@ -60,7 +61,9 @@ proof fn blade_has_no_more(polygon: Polygon, part: Zone, whole: Zone, index: Int
   plane.inner_side_is_left(polygon.corners[index].onward, from, to, apex)
   spec_plane.turn_starts_anywhere(from.value(), to.value(), apex.value())
   prove every point: SpecPoint {
-    if point.is_amid(apex.value(), from.value(), to.value()) { polygon.encloses(point) }
+    if point.is_strictly_amid(apex.value(), from.value(), to.value()) {
+      polygon.hull_strictly_contains(point)
+    }
   }
 
   zones.part_has_no_more(part, whole, apex.value(), from.value(), to.value())
@@ -68,7 +71,7 @@ proof fn blade_has_no_more(polygon: Polygon, part: Zone, whole: Zone, index: Int
 
 pub proof fn same_points_have_same_area(polygon: Polygon, one: Zone, other: Zone) {
   require every point: SpecPoint {
-    if polygon.encloses(point) { one.has(point) == other.has(point) }
+    if polygon.hull_strictly_contains(point) { one.has(point) == other.has(point) }
   }
 
   claim polygon.measure_in(one) == polygon.measure_in(other)
@@ -81,7 +84,7 @@ pub proof fn same_points_have_same_area(polygon: Polygon, one: Zone, other: Zone
 pub proof fn points_are_beyond(polygon: Polygon, line: Line) {
   require polygon.is_beyond(line)
   claim every point: SpecPoint {
-    if polygon.encloses(point) { line.value().at(point) < 0 }
+    if polygon.hull_strictly_contains(point) { line.value().at(point) < 0 }
   }
 
   prove every corner in polygon.corners { line.value().flipped().at(corner.point.value()) >= 0 }

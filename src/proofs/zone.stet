@@ -174,7 +174,7 @@ proof fn one_side_is_enough(
   }
 
   claim every point: SpecPoint {
-    if point.is_amid(a, b, c) { side.has(point) == zone.has(point) }
+    if point.is_strictly_amid(a, b, c) { side.has(point) == zone.has(point) }
   } by {
     prove border.holds(a, b, c) or border.flipped().holds(a, b, c)
   }
@@ -267,7 +267,9 @@ proof fn halves_stay_inside(
 
   spec_plane.turn_starts_anywhere(from, to, tip)
   prove every point: SpecPoint {
-    if point.is_amid(from, cut, tip) or point.is_amid(cut, to, tip) { point.is_amid(from, to, tip) }
+    if point.is_strictly_amid(from, cut, tip) or point.is_strictly_amid(cut, to, tip) {
+      point.is_strictly_amid(from, to, tip)
+    }
   }
 }
 
