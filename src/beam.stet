@@ -3,7 +3,8 @@
 import ./fraction { Fraction }
 import ./plane { Line, Point }
 import ./polygon { Polygon }
-import ./shadow { Blocker, Light, hides, ray_side }
+import ./scene { Blocker, Light }
+import ./shadow { hides, ray_side }
 import ./whole { Whole }
 
 part proofs/beam

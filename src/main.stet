@@ -5,10 +5,13 @@ import parallel
 import system
 import ./decimals { Places }
 import ./fraction { Fraction }
+import ./grid { Grid }
 import ./judge { Tolerances }
 import ./pgm { Picture }
 import ./report
-import ./scene { Extent, Scene }
+import ./sampler { Extent, Sampler }
+import ./scene { Scene }
+import ./scene_file
 
 // Works out exactly how much of a rectangular light each sample of a floor sees.
 data Options {
@@ -72,23 +75,18 @@ type Failure = bad_input(Text) | output_lost(Text)
 // Enough samples to keep every core busy, and few enough that any grid takes little memory.
 const batch_size = 4096
 
-fn read_scene(file: cli.File, extent: Extent) -> Scene {
-  claim if succeeds { result.extent == extent }
-
+fn read_scene(file: cli.File) -> Scene {
   text = io.read_text(file.path()) catch e { fail Failure.bad_input(e.unquoted()) }
-  var given = scene.parse(text) catch e { fail Failure.bad_input("{file.text()}: {e.message}") }
-  given.extent = extent
-  given
+  scene_file.parse(text) catch e { fail Failure.bad_input("{file.text()}: {e.message}") }
 }
 
-fn read_render(file: cli.File, given: Scene) -> Picture {
-  claim if succeeds { report.fits(result, given) }
+fn read_render(file: cli.File, grid: Grid) -> Picture {
+  claim if succeeds { report.fits(result, grid) }
 
   bytes = io.read(file.path()) catch e { fail Failure.bad_input(e.unquoted()) }
   render = pgm.decode(bytes) catch e { fail Failure.bad_input("{file.text()}: {e.message}") }
-  if render.columns != given.grid.columns or render.rows != given.grid.rows {
-    sizes =
-      "{render.columns}x{render.rows}, but the floor is {given.grid.columns}x{given.grid.rows}"
+  if render.columns != grid.columns or render.rows != grid.rows {
+    sizes = "{render.columns}x{render.rows}, but the floor is {grid.columns}x{grid.rows}"
     fail Failure.bad_input("{file.text()}: it's {sizes}")
   }
 
@@ -138,28 +136,28 @@ fn print_samples(count: Int, text_for: pure fn(Int) -> Text) -> Int {
   printed
 }
 
-fn check(given: Scene, render: Picture, tolerances: Tolerances, places: Places?) -> u8 {
-  spec samples = range_list(0, given.grid.size())
-  proved require report.fits(render, given)
+fn check(sampler: Sampler, render: Picture, tolerances: Tolerances, places: Places?) -> u8 {
+  spec samples = range_list(0, sampler.scene.grid.size())
+  proved require report.fits(render, sampler.scene.grid)
   claim if succeeds {
     io.printed() == samples.flat_map(
-      index => report.disagreement_line(given, render, tolerances, places, index).bytes
+      index => report.disagreement_line(sampler, render, tolerances, places, index).bytes
     )
   }
 
   claim before report_count(listed, total) {
     total == samples.size
       and listed == samples.count(
-        index => not report.disagreement_line(given, render, tolerances, places, index).is_empty()
+        index => not report.disagreement_line(sampler, render, tolerances, places, index).is_empty()
       )
   }
 
   claim if succeeds { report_count returned result }
 
-  count = given.grid.size()
+  count = sampler.scene.grid.size()
   wrong = print_samples(
     count,
-    index => report.disagreement_line(given, render, tolerances, places, index),
+    index => report.disagreement_line(sampler, render, tolerances, places, index),
   )
   report_count(wrong, count)
 }
@@ -176,28 +174,29 @@ fn run(command: Command, extent: Extent) -> u8 {
     check(tolerances: options.tolerances(), places: options.decimals) returned result
   }
 
-  claim before check(given, _, _) { given.extent == extent }
+  claim before check(sampler, _, _) { sampler.extent == extent }
 
   match command {
     :fractions(file, options) => {
-      given = read_scene(file, extent)
+      sampler = Sampler(read_scene(file), extent)
       _ = print_samples(
-        given.grid.size(),
-        index => report.fraction_line(given, options.decimals, index),
+        sampler.scene.grid.size(),
+        index => report.fraction_line(sampler, options.decimals, index),
       )
     }
     :map(file) => {
-      given = read_scene(file, extent)
-      _ = print_samples(given.grid.size(), index => report.map_cell(given, index))
+      sampler = Sampler(read_scene(file), extent)
+      _ = print_samples(sampler.scene.grid.size(), index => report.map_cell(sampler, index))
     }
     :image(file) => {
-      given = read_scene(file, extent)
-      print_all([pgm.header(given.grid.columns, given.grid.rows)])
-      _ = print_samples(given.grid.size(), index => report.pixel_line(given, index))
+      sampler = Sampler(read_scene(file), extent)
+      print_all([pgm.header(sampler.scene.grid.columns, sampler.scene.grid.rows)])
+      _ = print_samples(sampler.scene.grid.size(), index => report.pixel_line(sampler, index))
     }
     :check(file, render_file, options) => {
-      given = read_scene(file, extent)
-      return check(given, read_render(render_file, given), options.tolerances(), options.decimals)
+      sampler = Sampler(read_scene(file), extent)
+      render = read_render(render_file, sampler.scene.grid)
+      return check(sampler, render, options.tolerances(), options.decimals)
     }
   }
 

@@ -16,7 +16,8 @@ import ./fraction { Fraction }
 import ./plane { Point }
 import ./polygon { Polygon }
 import ./roof
-import ./shadow { Blocker, Light }
+import ./scene { Blocker, Light }
+import ./shadow
 import ./whole { Whole }
 
 // The mean of the visible fraction over a cell, which is a rectangle of the floor.

@@ -2,7 +2,7 @@
 // left, so it's quickest to begin with those that hide the most.
 import graph
 import ./fraction { Fraction }
-import ./shadow { Blocker }
+import ./scene { Blocker }
 import ./whole { Whole }
 
 // Sorts by how large each blocker's whole mesh looks from the floor. So a roof comes early however

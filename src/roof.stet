@@ -2,7 +2,8 @@
 // one saves measuring the beam past all the others.
 import ./plane { Point }
 import ./polygon { Polygon }
-import ./shadow { Blocker, Light }
+import ./scene { Blocker, Light }
+import ./shadow
 import ./whole { Whole }
 
 part proofs/roof

@@ -3,14 +3,12 @@ import ./fraction { Fraction }
 import ./plane { Line, Point }
 import ./polygon { Polygon, holders, tiles, total_measure }
 import ./rational
+import ./scene { Blocker, Light }
 import ./spec_plane { SpecLine, SpecPoint }
 import ./whole { Whole }
 import ./zone as zones { Zone }
 
 part proofs/shadow
-
-pub data Light { height: Whole, outline: Polygon } where height.sign() > 0
-pub data Blocker { height: Whole, outline: Polygon }
 
 // The share of the light's area that no blocker hides from the sample.
 pub fn visible_fraction(light: Light, blockers: [Blocker], sample: Point) -> Fraction {

@@ -4,7 +4,8 @@ import ../fraction { Fraction }
 import ../mean
 import ../mean_model
 import ../model { Sheet }
-import ../shadow { Blocker, Light }
+import ../scene { Blocker, Light }
+import ../shadow
 import ../whole { Whole }
 import ./drawn { between, draw_blocker, draw_light }
 import ./values { point, shape }

@@ -3,6 +3,7 @@ import ../fraction { Fraction }
 import ../plane { Point }
 import ../polygon { Polygon }
 import ../scene { Scene }
+import ../scene_file
 import ../whole { Whole }
 
 pub fn ratio(top: Int, bottom: Int) -> Fraction { Fraction(Whole(top), Whole(bottom)) }
@@ -18,5 +19,5 @@ pub fn shape(corners: [(Int, Int)], divisor: Int = 1) -> Polygon {
 // Reads a scene. Each of its lines is given without the keyword.
 pub fn scene_of(light: Str, floor: Str, blockers: [Str]) -> Scene {
   lines = blockers.map(blocker => "blocker {blocker}\n").join("")
-  scene.parse("light {light}\nfloor {floor}\n{lines}")
+  scene_file.parse("light {light}\nfloor {floor}\n{lines}")
 }

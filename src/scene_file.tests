@@ -1,5 +1,7 @@
 import random
+import ./fraction { Fraction }
 import ./model
+import ./sampler { Sampler }
 import ./test_helpers/drawn
 
 const example = "light 10 -4,-4 4,4\nblocker 5 0,0 1,0 0,1\nfloor 1x1 -1,-1 1,1\n"
@@ -9,7 +11,9 @@ fn refusal(text: Str) -> Text {
   "accepted"
 }
 
-expect "{parse(example).visible_fraction(0)}" == "31/32"
+fn first_fraction(take scene: Scene) -> Fraction { Sampler(scene, :center).visible_fraction(0) }
+
+expect "{first_fraction(parse(example))}" == "31/32"
 
 test "comments, spacing, the order of lines and a byte-order mark don't matter" {
   text = "\u{feff}floor 1x1 1,1 -1,-1\r\n\r\n# A note\n\tblocker  5 0,0 1,0 0,1 # Another\nlight 10 -4,-4 4,4"
@@ -18,7 +22,7 @@ test "comments, spacing, the order of lines and a byte-order mark don't matter" 
 
 test "a light may be turned" {
   scene = parse("light 2 0,0 2,1 0,5 -2,4\nblocker 2 0,0 9,9\nfloor 1x1 0,0 1,1")
-  expect "{scene.visible_fraction(0)}" == "1/2"
+  expect "{first_fraction(scene)}" == "1/2"
 }
 
 fn is_accepted_as_light(corners: [(Int, Int)]) -> Bool {
@@ -102,6 +106,6 @@ test "a damaged scene is refused, or gives a fraction from 0 to 1" {
   var damaged = copy example.bytes
   damaged[each(0..example.size)] = each('0', '9', '-', ',', ' ', '\n', '#', 'x')
   scene = parse(damaged.utf8_lossy()) catch _ { return }
-  visible = scene.visible_fraction(0)
+  visible = first_fraction(scene)
   expect visible.compare(fraction.of_int(0)) >= 0 and visible.compare(fraction.of_int(1)) <= 0
 }
