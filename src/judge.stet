@@ -1,7 +1,7 @@
 // Decides whether a render's pixel agrees with the exact fraction.
 import ./fraction { Fraction }
 import ./pgm { White }
-import ./shadow
+import ./region { Region, region_of }
 import ./whole { Whole }
 
 part proofs/judge
@@ -63,7 +63,7 @@ pub fn fault_in(pixel: Pixel, visible: Fraction, tolerances: Tolerances) -> Faul
         == (visible.top() == visible.bottom() and pixel.level < pixel.white)
   }
 
-  region = shadow.region_of(visible)
+  region = region_of(visible)
   tolerance = if region == :partial { tolerances.partial } else { tolerances.full }
 
   // In these units one level is the fraction's denominator, and the whole light is `scale`.
@@ -80,7 +80,7 @@ pub fn fault_in(pixel: Pixel, visible: Fraction, tolerances: Tolerances) -> Faul
   fault_for(region, is_bright)
 }
 
-table fault_for(region: shadow.Region, is_bright: Bool) -> Fault {
+table fault_for(region: Region, is_bright: Bool) -> Fault {
   :shadow | true  => :leak
   :lit    | false => :false_shadow
   _       | true  => :too_bright

@@ -1,7 +1,7 @@
 // Rounds exact fractions to evenly spaced levels, such as a picture's grays.
 import ./fraction { Fraction }
 import ./pgm { white }
-import ./shadow
+import ./region { region_of }
 import ./whole { Whole }
 
 // Returns the nearest level, except that black and white are kept for full shadow and full light.
@@ -38,7 +38,7 @@ pub fn level_out_of(visible: Fraction, full: Whole) -> Whole {
     -bottom < 2 * (result.value() * bottom - top * steps) <= bottom
   }
 
-  match shadow.region_of(visible) {
+  match region_of(visible) {
     :shadow => Whole(0)
     :lit => full
     :partial => {

@@ -1,6 +1,6 @@
 import random
 import ./model
-import ./shadow
+import ./region { Region, region_of }
 import ./test_helpers/drawn { between, draw_blocker, draw_light, light_height }
 import ./test_helpers/trials { Trial, draw_trial }
 import ./test_helpers/values { scene_of }
@@ -97,9 +97,9 @@ test "adding a blocker never brightens a cell, and one above the light does noth
 }
 
 test "the generated cells reach full shadow, full light and the partial shadow between" {
-  var rng = random.new(1), regions = List<shadow.Region>()
-  for _ in 0..300 { regions.push(shadow.region_of(draw_crowd(edit rng).mean())) }
-  for region in shadow.Region.all { expect regions.count(found => found == region) >= 5 }
+  var rng = random.new(1), regions = List<Region>()
+  for _ in 0..300 { regions.push(region_of(draw_crowd(edit rng).mean())) }
+  for region in Region.all { expect regions.count(found => found == region) >= 5 }
 }
 
 // The mean over the cell from -1 to 1 on both axes, under a light of that size at height 12.

@@ -5,8 +5,8 @@ import ./grid { Grid }
 import ./judge { Pixel, Tolerances }
 import ./levels
 import ./pgm { Picture }
+import ./region { Region, region_of }
 import ./sampler { Sampler }
-import ./shadow
 
 pub fn fraction_line(sampler: Sampler, places: Places?, index: Int) -> Text {
   "{describe(sampler.scene.grid, index, sampler.visible_fraction(index), places)}\n"
@@ -14,12 +14,12 @@ pub fn fraction_line(sampler: Sampler, places: Places?, index: Int) -> Text {
 
 // A character of the map, followed by a line break if it ends its row.
 pub fn map_cell(sampler: Sampler, index: Int) -> Text {
-  symbol = symbol_for(shadow.region_of(sampler.visible_fraction(index)))
+  symbol = symbol_for(region_of(sampler.visible_fraction(index)))
   grid = sampler.scene.grid
   if grid.column(index) == grid.columns - 1 { "{symbol}\n" } else { symbol }
 }
 
-table symbol_for(region: shadow.Region) -> Str {
+table symbol_for(region: Region) -> Str {
   :shadow  => "#"
   :partial => "+"
   :lit     => "."
@@ -67,7 +67,7 @@ pub fn disagreement_line(
 
 // Without `places`, the fraction is written as a ratio.
 fn describe(grid: Grid, index: Int, visible: Fraction, places: Places?) -> Text {
-  region = shadow.region_of(visible)
+  region = region_of(visible)
   number = if places is some(count) { decimals.text_for(visible, count) } else { visible.text() }
   "{grid.column(index)} {grid.row(index)} {grid.sample(index)} {region.name} {number}"
 }

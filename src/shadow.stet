@@ -344,13 +344,3 @@ pub fn project(edge: Line, height: Whole, light_height: Whole, sample: Point) ->
     c: offset.add(edge.c.mul(light_height).mul(sample.w)),
   }
 }
-
-pub type Region = shadow | partial | lit
-
-pub fn region_of(visible: Fraction) -> Region {
-  claim (result == :shadow) == (visible.top() == 0)
-  claim (result == :lit) == (visible.top() == visible.bottom())
-
-  if visible.numerator.sign() == 0 { return :shadow }
-  if visible.numerator.compare(visible.denominator) == 0 { :lit } else { :partial }
-}

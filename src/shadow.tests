@@ -1,5 +1,6 @@
 import random
 import ./model { Sheet }
+import ./region { Region, region_of }
 import ./test_helpers/drawn { between, draw_blocker, light_height }
 import ./test_helpers/trials { Trial, draw_trial }
 import ./test_helpers/values { point, shape }
@@ -54,14 +55,6 @@ test "a blocker at the light's height masks what it covers" {
 test "a blocker on the floor darkens just the samples that it covers or touches" {
   mat = box(0, 1, 0, 3, 2)
   expect [0, 1, 2, 3, 4].map(x => seen([mat], x)).join(" ") == "1 0 0 0 1"
-}
-
-test "only exactly 0 is full shadow, and only exactly 1 is full light" {
-  huge = Whole(i128.max_value()).mul(Whole(i128.max_value()))
-  expect region_of(fraction.of_int(0)) == :shadow
-  expect region_of(Fraction(Whole(1), huge)) == :partial
-  expect region_of(Fraction(huge.sub(Whole(1)), huge)) == :partial
-  expect region_of(fraction.of_int(1)) == :lit
 }
 
 // ---- Generated scenes, most with numbers so small that edges often coincide ----
