@@ -3,8 +3,8 @@
 import ./fraction { Fraction }
 import ./plane { Line, Point }
 import ./polygon { Polygon }
+import ./ray { grazes, hides, ray_side }
 import ./scene { Blocker, Light }
-import ./shadow { hides, ray_side }
 import ./whole { Whole }
 
 part proofs/beam
@@ -49,13 +49,6 @@ spec fn hits(sheet: Sheet, light: Light, sample: Point, target: Point) -> Bool {
   }
 }
 
-// Whether the ray meets the line of one of the blocker's edges. Such rays are no share of a beam.
-spec fn grazes(blocker: Blocker, light: Light, sample: Point, target: Point) -> Bool {
-  any corner in blocker.outline.corners {
-    ray_side(corner.onward, blocker.height.value(), light.height.value(), sample, target) == 0
-  }
-}
-
 // Whether the ray hits one of the sheets just if one of the blockers stops it, unless it grazes
 // one.
 spec fn stop_alike(
@@ -92,7 +85,7 @@ pub fn obstacles(light: Light, blockers: [Blocker], cell: Polygon) -> List<Sheet
 }
 
 pub proof fn only_reach_matters(light: Light, one: [Blocker], other: [Blocker], cell: Polygon) {
-  require shadow.in_reach(one, light) == shadow.in_reach(other, light)
+  require scene.in_reach(one, light) == scene.in_reach(other, light)
   claim if obstacles(light, one, cell) returns first
       and obstacles(light, other, cell) returns second {
     first == second
@@ -102,7 +95,7 @@ pub proof fn only_reach_matters(light: Light, one: [Blocker], other: [Blocker], 
 }
 
 fn obstacle(blocker: Blocker, light: Light, cell: Polygon) -> Sheet? {
-  proved require shadow.is_in_reach(blocker, light)
+  proved require scene.is_in_reach(blocker, light)
   claim every sample: Point {
     every target: Point {
       if is_in_beam(light, cell, sample, target) and not grazes(blocker, light, sample, target) {
@@ -152,7 +145,7 @@ fn passage(edge: Line, height: Whole, light: Light, cell: Polygon) -> Passage {
     }
   }
 
-  views = cell.corners.map(corner => shadow.project(edge, height, light.height, corner.point))
+  views = cell.corners.map(corner => ray.project(edge, height, light.height, corner.point))
   proof corners_bound_the_beam(1, edge, height.value(), light, cell)
   proof corners_bound_the_beam(-1, edge, height.value(), light, cell)
   if not views.any(view => light.outline.enters(view)) { return :outside }

@@ -5,7 +5,7 @@ import ./fan { Fan, Patch }
 import ./fraction { Fraction }
 import ./plane { Line }
 import ./polygon { Polygon }
-import ./shadow
+import ./ray
 import ./whole { Whole }
 
 // A list of sheets has the cell and then the light, which a ray has to hit, and then the blockers.
@@ -51,7 +51,7 @@ pub fn sides_of(sheets: [Sheet]) -> List<Side> {
 // even touching it. This only saves time, since most pairs of edges have no face.
 fn clearly_misses(edge: Edge, height: Whole, sheet: Sheet, cell: Sheet) -> Bool {
   height.sign() > 0 and sheet.edges.any(limit => cell.edges.all(border => {
-    view = shadow.project(limit.line, sheet.height, height, border.from)
+    view = ray.project(limit.line, sheet.height, height, border.from)
     view.side(edge.from) < 0 and view.side(edge.to) < 0
   }))
 }

@@ -17,7 +17,6 @@ import ./plane { Point }
 import ./polygon { Polygon }
 import ./roof
 import ./scene { Blocker, Light }
-import ./shadow
 import ./whole { Whole }
 
 // The mean of the visible fraction over a cell, which is a rectangle of the floor.
@@ -35,7 +34,7 @@ pub proof fn blockers_out_of_reach_do_nothing(
   other: [Blocker],
   cell: Polygon,
 ) {
-  require shadow.in_reach(one, light) == shadow.in_reach(other, light)
+  require scene.in_reach(one, light) == scene.in_reach(other, light)
   claim if mean_fraction(light, one, cell) returns first
       and mean_fraction(light, other, cell) returns second {
     first == second

@@ -3,7 +3,6 @@
 import ./plane { Point }
 import ./polygon { Polygon }
 import ./scene { Blocker, Light }
-import ./shadow
 import ./whole { Whole }
 
 part proofs/roof
@@ -14,7 +13,7 @@ pub fn is_over(light: Light, blockers: [Blocker], cell: Polygon) -> Bool {
 }
 
 pub proof fn only_reach_matters(light: Light, one: [Blocker], other: [Blocker], cell: Polygon) {
-  require shadow.in_reach(one, light) == shadow.in_reach(other, light)
+  require scene.in_reach(one, light) == scene.in_reach(other, light)
   claim if is_over(light, one, cell) returns first and is_over(light, other, cell) returns second {
     first == second
   } by {

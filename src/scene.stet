@@ -8,3 +8,12 @@ pub data Blocker { height: Whole, outline: Polygon }
 
 // The blockers are in the order that they were listed.
 pub data Scene { light: Light, blockers: List<Blocker>, grid: Grid }
+
+// Only a blocker from the floor to the light's height can stop a ray.
+pub spec fn is_in_reach(blocker: Blocker, light: Light) -> Bool {
+  0 <= blocker.height.value() <= light.height.value()
+}
+
+pub spec fn in_reach(blockers: [Blocker], light: Light) -> [Blocker] {
+  blockers.filter(blocker => is_in_reach(blocker, light))
+}

@@ -3,9 +3,9 @@ import ./fraction { Fraction }
 import ./plane { Line, Point }
 import ./polygon { Polygon, holders, tiles, total_measure }
 import ./rational
-import ./scene { Blocker, Light }
+import ./ray { grazes_raised, hides, seen_by }
+import ./scene { Blocker, Light, in_reach, is_in_reach }
 import ./spec_plane { SpecLine, SpecPoint }
-import ./whole { Whole }
 import ./zone as zones { Zone }
 
 part proofs/shadow
@@ -35,21 +35,6 @@ pub fn visible_fraction(light: Light, blockers: [Blocker], sample: Point) -> Fra
   claim if is_covered_on_floor(blockers, sample) { result.top() == 0 }
 
   share_of(visible_pieces(light, blockers, sample), light.outline)
-}
-
-spec fn is_covered_on_floor(blockers: [Blocker], sample: Point) -> Bool {
-  any blocker in blockers {
-    blocker.height.value() == 0 and blocker.outline.contains_or_touches(sample)
-  }
-}
-
-// Whether the share is the pieces' area over the outline's. It's 0 just if there are no pieces, and
-// 1 just if the outline is the only one.
-spec fn is_share(share: Fraction, pieces: [Polygon], outline: Polygon) -> Bool {
-  outline.measure().top > 0
-    and share.value() == total_measure(pieces).over(outline.measure())
-    and (share.top() == 0) == pieces.is_empty()
-    and (share.top() == share.bottom()) == (pieces == [outline])
 }
 
 fn share_of(pieces: [Polygon], outline: Polygon) -> Fraction {
@@ -120,6 +105,30 @@ fn visible_pieces(light: Light, blockers: [Blocker], sample: Point) -> List<Poly
 
   pieces
 }
+
+fn project_outline(blocker: Blocker, light: Light, sample: Point) -> List<Line> {
+  proved require is_in_reach(blocker, light)
+  claim every target: Point {
+    polygon.edges_contain_or_touch(result, target) == hides(blocker, light, sample, target)
+  }
+
+  claim every target: Point {
+    polygon.is_off(result, target) or grazes_raised(blocker, light, sample, target)
+  }
+
+  claim if blocker.height.value() == 0 and blocker.outline.contains_or_touches(sample) {
+    polygon.is_boundless(result)
+  }
+
+  claim polygon.values_of(result) == silhouette(blocker, light, sample)
+
+  proof polygon.edges_face_inward(blocker.outline, sample)
+  blocker.outline.corners.map(
+    corner => ray.project(corner.onward, blocker.height, light.height, sample)
+  )
+}
+
+// ---- Rules that compare two lists of blockers ----
 
 // More blockers, in any order, never reveal a point of the light. If the new ones are all above the
 // light, they hide none either.
@@ -199,6 +208,35 @@ pub proof fn order_does_nothing(light: Light, one: [Blocker], other: [Blocker], 
   }
 }
 
+// ---- The terms that those claims are written in ----
+
+// Whether the target is on the light, and the ray from the sample to it passes through no blocker.
+spec fn sees(light: Light, blockers: [Blocker], sample: Point, target: Point) -> Bool {
+  light.outline.strictly_contains(target)
+    and every blocker in blockers { not hides(blocker, light, sample, target) }
+}
+
+// Whether the target is off the light's border, and its ray grazes no raised blocker.
+spec fn is_off_borders(light: Light, blockers: [Blocker], sample: Point, target: Point) -> Bool {
+  light.outline.is_off_border(target)
+    and every blocker in blockers { not grazes_raised(blocker, light, sample, target) }
+}
+
+spec fn is_covered_on_floor(blockers: [Blocker], sample: Point) -> Bool {
+  any blocker in blockers {
+    blocker.height.value() == 0 and blocker.outline.contains_or_touches(sample)
+  }
+}
+
+// Whether the share is the pieces' area over the outline's. It's 0 just if there are no pieces, and
+// 1 just if the outline is the only one.
+spec fn is_share(share: Fraction, pieces: [Polygon], outline: Polygon) -> Bool {
+  outline.measure().top > 0
+    and share.value() == total_measure(pieces).over(outline.measure())
+    and (share.top() == 0) == pieces.is_empty()
+    and (share.top() == share.bottom()) == (pieces == [outline])
+}
+
 // The part of a zone of the light's plane that no blocker hides from the sample.
 spec fn left_open(zone: Zone, light: Light, blockers: [Blocker], sample: Point) -> Zone {
   opaque
@@ -224,123 +262,4 @@ spec fn silhouette(blocker: Blocker, light: Light, sample: Point) -> [SpecLine] 
   blocker.outline.corners.map(
     corner => seen_by(sample, corner.onward, blocker.height.value(), light.height.value(), 1)
   )
-}
-
-pub spec fn in_reach(blockers: [Blocker], light: Light) -> [Blocker] {
-  blockers.filter(blocker => is_in_reach(blocker, light))
-}
-
-pub spec fn is_in_reach(blocker: Blocker, light: Light) -> Bool {
-  0 <= blocker.height.value() <= light.height.value()
-}
-
-// Whether the target is on the light, and the ray from the sample to it passes through no blocker.
-spec fn sees(light: Light, blockers: [Blocker], sample: Point, target: Point) -> Bool {
-  light.outline.strictly_contains(target)
-    and every blocker in blockers { not hides(blocker, light, sample, target) }
-}
-
-pub spec fn hides(blocker: Blocker, light: Light, sample: Point, target: Point) -> Bool {
-  is_in_reach(blocker, light) and every corner in blocker.outline.corners {
-    ray_side(corner.onward, blocker.height.value(), light.height.value(), sample, target) >= 0
-  }
-}
-
-// `hides` goes by a blocker's lines. This says what that means for its corners: a blocker hides the
-// target just if it covers `hit`, which is where the ray gets to its height.
-pub proof fn a_blocker_hides_what_it_covers(
-  blocker: Blocker,
-  light: Light,
-  sample: Point,
-  target: Point,
-  hit: Point,
-) {
-  spec (height, light_height) = (blocker.height.value(), light.height.value())
-
-  require 0 <= height <= light_height, plane.is_part_way(sample, hit, target, height, light_height)
-
-  claim hides(blocker, light, sample, target) == blocker.outline.contains_or_touches(hit)
-
-  polygon.edges_face_inward(blocker.outline, hit)
-  prove every edge: Line {
-    ray_side(edge, height, light_height, sample, target).sign() == edge.at(hit).sign()
-  } by {
-    ray_passes_on_same_side(edge, height, light_height, sample, target, hit)
-  }
-}
-
-// Whether the target is off the light's border, and its ray meets no line of a blocker's edge.
-// Edges on the floor don't count, since all of a sample's rays may meet one.
-spec fn is_off_borders(light: Light, blockers: [Blocker], sample: Point, target: Point) -> Bool {
-  light.outline.is_off_border(target)
-    and every blocker in blockers { not grazes(blocker, light, sample, target) }
-}
-
-spec fn grazes(blocker: Blocker, light: Light, sample: Point, target: Point) -> Bool {
-  0 < blocker.height.value() <= light.height.value() and any corner in blocker.outline.corners {
-    ray_side(corner.onward, blocker.height.value(), light.height.value(), sample, target) == 0
-  }
-}
-
-fn project_outline(blocker: Blocker, light: Light, sample: Point) -> List<Line> {
-  proved require is_in_reach(blocker, light)
-  claim every target: Point {
-    polygon.edges_contain_or_touch(result, target) == hides(blocker, light, sample, target)
-  }
-
-  claim every target: Point {
-    polygon.is_off(result, target) or grazes(blocker, light, sample, target)
-  }
-
-  claim if blocker.height.value() == 0 and blocker.outline.contains_or_touches(sample) {
-    polygon.is_boundless(result)
-  }
-
-  claim polygon.values_of(result) == silhouette(blocker, light, sample)
-
-  proof polygon.edges_face_inward(blocker.outline, sample)
-  blocker.outline.corners.map(
-    corner => project(corner.onward, blocker.height, light.height, sample)
-  )
-}
-
-// Positive if the ray from the sample to a target on the light passes inside an edge at this
-// height. It gets there `height / light_height` of the way along, which is at (x / w, y / w).
-pub spec fn ray_side(
-  edge: Line,
-  height: Int,
-  light_height: Int,
-  sample: Point,
-  target: Point,
-) -> Int {
-  opaque
-  sample_weight = (light_height - height) * target.w.value()
-  target_weight = height * sample.w.value()
-  x = sample_weight * sample.x.value() + target_weight * target.x.value()
-  y = sample_weight * sample.y.value() + target_weight * target.y.value()
-  w = light_height * sample.w.value() * target.w.value()
-  edge.a.value() * x + edge.b.value() * y + edge.c.value() * w
-}
-
-// Projects a blocker's edge from the sample onto the light's plane. An edge on the floor gives a
-// line whose a and b are 0, so that the whole plane is on the sample's side of it.
-pub fn project(edge: Line, height: Whole, light_height: Whole, sample: Point) -> Line {
-  claim every target: Point {
-    result.at(target) == ray_side(edge, height.value(), light_height.value(), sample, target)
-  }
-
-  claim if height.value() == 0 and light_height.value() > 0 {
-    every target: Point { result.at(target).sign() == edge.at(sample).sign() }
-  }
-
-  claim result.value() == seen_by(sample, edge, height.value(), light_height.value(), 1)
-
-  proof rays_start_at_the_sample(edge, light_height.value(), sample)
-  scale = height.mul(sample.w)
-  offset = edge.a.mul(sample.x).add(edge.b.mul(sample.y)).mul(light_height.sub(height))
-  Line {
-    a: edge.a.mul(scale),
-    b: edge.b.mul(scale),
-    c: offset.add(edge.c.mul(light_height).mul(sample.w)),
-  }
 }

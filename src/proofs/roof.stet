@@ -12,17 +12,17 @@ proof fn runs_agree(
 ) {
   require heights_to_try(light, one, cell) returns _, heights_to_try(light, other, cell) returns _
   require 0 <= one_done <= one.size, 0 <= other_done <= other.size
-  require shadow.in_reach(one[..one_done], light) == shadow.in_reach(other[..other_done], light)
+  require scene.in_reach(one[..one_done], light) == scene.in_reach(other[..other_done], light)
   decreases one_done + other_done
   claim heights_to_try.given(light, one, cell).after(one_done).heights
     == heights_to_try.given(light, other, cell).after(other_done).heights
 
-  if one_done > 0 and not shadow.is_in_reach(one[one_done - 1], light) {
+  if one_done > 0 and not scene.is_in_reach(one[one_done - 1], light) {
     runs_agree(light, one, one_done - 1, other, other_done, cell)
     return
   }
 
-  if other_done > 0 and not shadow.is_in_reach(other[other_done - 1], light) {
+  if other_done > 0 and not scene.is_in_reach(other[other_done - 1], light) {
     runs_agree(light, one, one_done, other, other_done - 1, cell)
     return
   }
@@ -36,5 +36,5 @@ proof fn runs_agree(
 proof fn level_is_in_reach(light: Light, blockers: [Blocker], height: Whole) {
   require 0 <= height.value() <= light.height.value()
   claim blockers.filter(blocker => blocker.height == height)
-    == shadow.in_reach(blockers, light).filter(blocker => blocker.height == height)
+    == scene.in_reach(blockers, light).filter(blocker => blocker.height == height)
 }

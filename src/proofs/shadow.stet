@@ -1,71 +1,5 @@
-// The facts about rays, and about the area that's left open, that the proofs about shadows rest on.
+// Why the pieces that a sample sees have just the light's area that the blockers leave open.
 part of shadow
-
-proof fn ray_passes_on_same_side(
-  edge: Line,
-  height: Int,
-  light_height: Int,
-  sample: Point,
-  target: Point,
-  hit: Point,
-) {
-  require light_height > 0, plane.is_part_way(sample, hit, target, height, light_height)
-  claim ray_side(edge, height, light_height, sample, target).sign() == edge.at(hit).sign()
-
-  prove ray_side(edge, height, light_height, sample, target) * hit.w.value()
-    == edge.at(hit) * (light_height * sample.w.value() * target.w.value())
-}
-
-proof fn rays_start_at_the_sample(edge: Line, light_height: Int, sample: Point) {
-  claim every target: Point {
-    if light_height > 0 {
-      ray_side(edge, 0, light_height, sample, target).sign() == edge.at(sample).sign()
-    }
-  }
-}
-
-// Which side of an edge a ray passes, times a sign, as a function of where the ray starts.
-pub spec fn seen_from(
-  target: Point,
-  edge: Line,
-  height: Int,
-  light_height: Int,
-  sign: Int,
-) -> SpecLine {
-  opaque
-
-  claim every sample: Point {
-    result.at(sample.value()) == sign * ray_side(edge, height, light_height, sample, target)
-  }
-
-  (a, b, w) = (sign * edge.a.value(), sign * edge.b.value(), target.w.value())
-  SpecLine {
-    a: a * (light_height - height) * w,
-    b: b * (light_height - height) * w,
-    c: height * (a * target.x.value() + b * target.y.value())
-      + sign * edge.c.value() * light_height * w,
-  }
-}
-
-// The same, as a function of where the ray ends.
-pub spec fn seen_by(
-  sample: Point,
-  edge: Line,
-  height: Int,
-  light_height: Int,
-  sign: Int,
-) -> SpecLine {
-  opaque
-
-  claim every target: Point {
-    result.at(target.value()) == sign * ray_side(edge, height, light_height, sample, target)
-  } by {
-    prove ray_side(edge, height, light_height, sample, target)
-      == ray_side(edge, light_height - height, light_height, target, sample)
-  }
-
-  seen_from(sample, edge, light_height - height, light_height, sign)
-}
 
 // Whether, in any zone, the pieces have just the light's area that the blockers leave open.
 spec fn has_open_area(pieces: [Polygon], light: Light, blockers: [Blocker], sample: Point) -> Bool {
