@@ -75,9 +75,13 @@ pub fn obstacles(light: Light, blockers: [Blocker], cell: Polygon) -> List<Sheet
     }
   }
 
+  // It depends only on the blockers that are in reach.
+  claim result
+    == scene.in_reach(blockers, light).filter_map(blocker => obstacle(blocker, light, cell))
+
   var sheets = List<Sheet>()
   for blocker in blockers {
-    if blocker.height.sign() < 0 or blocker.height.compare(light.height) > 0 { continue }
+    if not light.reaches(blocker) { continue }
     if obstacle(blocker, light, cell) is some(sheet) { sheets.push(sheet) }
   }
 
@@ -89,8 +93,6 @@ pub proof fn only_reach_matters(light: Light, one: [Blocker], other: [Blocker], 
   claim if obstacles(light, one, cell) returns first
       and obstacles(light, other, cell) returns second {
     first == second
-  } by {
-    runs_agree(light, one, one.size, other, other.size, cell)
   }
 }
 

@@ -17,7 +17,6 @@ pub proof fn only_reach_matters(light: Light, one: [Blocker], other: [Blocker], 
   claim if is_over(light, one, cell) returns first and is_over(light, other, cell) returns second {
     first == second
   } by {
-    runs_agree(light, one, one.size, other, other.size, cell)
     prove every height in heights_to_try(light, one, cell) {
       at_height(one, height) == at_height(other, height)
     } by {
@@ -31,18 +30,28 @@ pub proof fn only_reach_matters(light: Light, one: [Blocker], other: [Blocker], 
 fn heights_to_try(light: Light, blockers: [Blocker], cell: Polygon) -> List<Whole> {
   claim every height in result { 0 <= height.value() <= light.height.value() }
 
+  // It depends only on the blockers that are in reach.
+  claim every height: Whole {
+    result.has(height) == any blocker in scene.in_reach(blockers, light) {
+      blocker.height == height
+        and stops(blocker, light, cell.corners[0].point, light.outline.corners[0].point)
+    }
+  }
+
   (sample, target) = (cell.corners[0].point, light.outline.corners[0].point)
   var heights = List<Whole>()
   for blocker in blockers {
-    if blocker.height.sign() < 0 or blocker.height.compare(light.height) > 0 { continue }
-    if blocker.outline.edges_contain_or_touch(
-      plane.part_way(sample, target, blocker.height, light.height)
-    ) {
+    if light.reaches(blocker) and stops(blocker, light, sample, target) {
       heights.push_unique(blocker.height)
     }
   }
 
   heights
+}
+
+fn stops(blocker: Blocker, light: Light, sample: Point, target: Point) -> Bool {
+  hit = plane.part_way(sample, target, blocker.height, light.height)
+  blocker.outline.edges_contain_or_touch(hit)
 }
 
 fn at_height(blockers: [Blocker], height: Whole) -> List<Blocker> {

@@ -95,7 +95,7 @@ fn visible_pieces(light: Light, blockers: [Blocker], sample: Point) -> List<Poly
       break
     }
 
-    if blocker.height.sign() < 0 or blocker.height.compare(light.height) > 0 { continue }
+    if not light.reaches(blocker) { continue }
     edges = project_outline(blocker, light, sample)
     spec before = pieces
     if not light.outline.is_clear_of(edges) { pieces = polygon.subtract_from_each(pieces, edges) }

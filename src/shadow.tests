@@ -4,18 +4,18 @@ import ./region { Region, region_of }
 import ./test_helpers/drawn { between, draw_blocker, light_height }
 import ./test_helpers/trials { Trial, draw_trial }
 import ./test_helpers/values { point, shape }
-import ./whole
+import ./whole { Whole }
 
 // ---- Scenes whose answers are known ----
 
 fn box(height: Int, left: Int, bottom: Int, right: Int, top: Int) -> Blocker {
   outline = shape([(left, bottom), (right, bottom), (right, top), (left, top)])
-  Blocker { height: whole.Whole(height), outline }
+  Blocker { height: Whole(height), outline }
 }
 
 // What (x, 0) sees of an 8 by 8 light that's centered 10 above the origin.
 fn seen(blockers: [Blocker], x: Int = 0) -> Text {
-  light = Light { height: whole.Whole(10), outline: box(10, -4, -4, 4, 4).outline }
+  light = Light { height: Whole(10), outline: box(10, -4, -4, 4, 4).outline }
   "{visible_fraction(light, blockers, point(x, 0))}"
 }
 
@@ -40,8 +40,8 @@ test "no light leaks through the seam between blockers at different heights" {
 
 test "the thinnest sliver of light keeps a sample out of full shadow" {
   far = 1_000_000_000_000_000_000
-  lower = Blocker { height: whole.Whole(10), outline: shape([(-4, 0), (-4, -9), (far, 0)]) }
-  upper = Blocker { height: whole.Whole(10), outline: shape([(-4, 0), (far - 4, 1), (-4, 9)]) }
+  lower = Blocker { height: Whole(10), outline: shape([(-4, 0), (-4, -9), (far, 0)]) }
+  upper = Blocker { height: Whole(10), outline: shape([(-4, 0), (far - 4, 1), (-4, 9)]) }
   expect seen([lower, upper]) == "1/2000000000000000000"
 }
 

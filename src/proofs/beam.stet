@@ -53,35 +53,3 @@ proof fn corners_bound_a_ray(
 
   polygon.inside_follows_corners(cell, ray.seen_from(target, edge, height, top, sign), sample)
 }
-
-// Two runs that have met the same blockers within reach have the same obstacles.
-proof fn runs_agree(
-  light: Light,
-  one: [Blocker],
-  one_done: Int,
-  other: [Blocker],
-  other_done: Int,
-  cell: Polygon,
-) {
-  require obstacles(light, one, cell) returns _, obstacles(light, other, cell) returns _
-  require 0 <= one_done <= one.size, 0 <= other_done <= other.size
-  require scene.in_reach(one[..one_done], light) == scene.in_reach(other[..other_done], light)
-  decreases one_done + other_done
-  claim obstacles.given(light, one, cell).after(one_done).sheets
-    == obstacles.given(light, other, cell).after(other_done).sheets
-
-  if one_done > 0 and not scene.is_in_reach(one[one_done - 1], light) {
-    runs_agree(light, one, one_done - 1, other, other_done, cell)
-    return
-  }
-
-  if other_done > 0 and not scene.is_in_reach(other[other_done - 1], light) {
-    runs_agree(light, one, one_done, other, other_done - 1, cell)
-    return
-  }
-
-  if one_done > 0 and other_done > 0 {
-    prove one[one_done - 1] == other[other_done - 1]
-    runs_agree(light, one, one_done - 1, other, other_done - 1, cell)
-  }
-}
