@@ -15,82 +15,62 @@ pub fn Grid.size(self) -> Int { @columns * @rows }
 pub fn Grid.column(self, index: Int) -> Int { index % @columns }
 pub fn Grid.row(self, index: Int) -> Int { index / @columns }
 
-// Whether `top / bottom` is midway across a cell, when a span is divided into this many.
-spec fn is_midway(
+// Whether `top / bottom` is `part / all` of the way from one number to another.
+spec fn is_part_way(
   top: Whole,
   bottom: Whole,
   from: Whole,
   to: Whole,
-  cell: Int,
-  cells: Int,
+  part: Int,
+  all: Int,
 ) -> Bool {
   opaque
-  2 * cells * (top.value() - from.value() * bottom.value())
-    == (2 * cell + 1) * (to.value() - from.value()) * bottom.value()
+  all * (top.value() - from.value() * bottom.value())
+    == part * (to.value() - from.value()) * bottom.value()
+}
+
+// Whether the point is this many steps across and down from the floor's top left corner.
+spec fn Grid.is_at(self, point: Point, across: Int, down: Int, steps_per_cell: Int) -> Bool {
+  is_part_way(point.x, point.w, @left, @right, across, steps_per_cell * @columns)
+    and is_part_way(point.y, point.w, @top, @bottom, down, steps_per_cell * @rows)
+}
+
+fn Grid.point_at(self, across: Int, down: Int, steps_per_cell: Int) -> Point {
+  claim @is_at(result, across, down, steps_per_cell)
+
+  w = Whole(steps_per_cell * @size())
+  x = @left.mul(w).add(@right.sub(@left).mul(Whole(across * @rows)))
+  y = @top.mul(w).sub(@top.sub(@bottom).mul(Whole(down * @columns)))
+
+  // Every later product has these as factors, so it pays to make them small.
+  common = w.gcd(x).gcd(y)
+  point = Point(x.exact_div(common), y.exact_div(common), w.exact_div(common))
+  proof {
+    (width, depth) = (steps_per_cell * @columns, steps_per_cell * @rows)
+    canceling_keeps_place(point.x, point.w, common, @left, @right, across, width, @rows)
+    canceling_keeps_place(point.y, point.w, common, @top, @bottom, down, depth, @columns)
+  }
+
+  point
 }
 
 // Returns the center of a sample's cell.
 pub fn Grid.sample(self, index: Int) -> Point {
   require 0 <= index < @size()
-  claim is_midway(result.x, result.w, @left, @right, index % @columns, @columns)
-  claim is_midway(result.y, result.w, @top, @bottom, index / @columns, @rows)
+  claim @is_at(result, 2 * (index % @columns) + 1, 2 * (index / @columns) + 1, steps_per_cell: 2)
 
-  across = Whole((2 * @column(index) + 1) * @rows)
-  down = Whole((2 * @row(index) + 1) * @columns)
-  w = Whole(2 * @size())
-  x = @left.mul(w).add(@right.sub(@left).mul(across))
-  y = @top.mul(w).sub(@top.sub(@bottom).mul(down))
-
-  // Every later product has these as factors, so it pays to make them small.
-  common = w.gcd(x).gcd(y)
-  center = Point(x.exact_div(common), y.exact_div(common), w.exact_div(common))
-  proof center_is_midway(
-    center.x,
-    center.w,
-    common,
-    @left,
-    @right,
-    index % @columns,
-    @columns,
-    @rows,
-  )
-  proof center_is_midway(
-    center.y,
-    center.w,
-    common,
-    @top,
-    @bottom,
-    index / @columns,
-    @rows,
-    @columns,
-  )
-  center
-}
-
-// Whether `top / bottom` is where a cell starts, when a span is divided into this many.
-spec fn is_start(top: Whole, bottom: Whole, from: Whole, to: Whole, cell: Int, cells: Int) -> Bool {
-  opaque
-  cells * (top.value() - from.value() * bottom.value())
-    == cell * (to.value() - from.value()) * bottom.value()
+  @point_at(2 * @column(index) + 1, 2 * @row(index) + 1, steps_per_cell: 2)
 }
 
 spec fn Grid.is_corner(self, point: Point, column: Int, row: Int) -> Bool {
-  is_start(point.x, point.w, @left, @right, column, @columns)
-    and is_start(point.y, point.w, @top, @bottom, row, @rows)
+  @is_at(point, column, row, steps_per_cell: 1)
 }
 
 // Returns the top left corner of the cell in this column and row, which may be one past the last.
 fn Grid.corner(self, column: Int, row: Int) -> Point {
   claim @is_corner(result, column, row)
 
-  w = Whole(@size())
-  x = @left.mul(w).add(@right.sub(@left).mul(Whole(column * @rows)))
-  y = @top.mul(w).sub(@top.sub(@bottom).mul(Whole(row * @columns)))
-  common = w.gcd(x).gcd(y)
-  point = Point(x.exact_div(common), y.exact_div(common), w.exact_div(common))
-  proof corner_is_at_start(point.x, point.w, common, @left, @right, column, @columns, @rows)
-  proof corner_is_at_start(point.y, point.w, common, @top, @bottom, row, @rows, @columns)
-  point
+  @point_at(column, row, steps_per_cell: 1)
 }
 
 spec fn Grid.reaches(self, shape: Polygon, column: Int, row: Int) -> Bool {
