@@ -245,7 +245,6 @@ proof fn ticks_add_up(x: Rational, y: Rational, scale: Int) {
   (top, bottom) = ((x.top * y.bottom + y.top * x.bottom) * scale, x.bottom * y.bottom)
   prove x.ticks(scale) * x.bottom <= x.top * scale < (x.ticks(scale) + 1) * x.bottom
   prove y.ticks(scale) * y.bottom <= y.top * scale < (y.ticks(scale) + 1) * y.bottom
-  prove ticks * bottom <= top < (ticks + 2) * bottom
   prove ticks <= top.floor_div(bottom) < ticks + 2
   floors_are_ordered(top, bottom, sum.top * scale, sum.bottom)
   floors_are_ordered(sum.top * scale, sum.bottom, top, bottom)

@@ -85,7 +85,6 @@ pub proof fn edges_face_inward(polygon: Polygon, point: Point) {
   prove every index, corner in polygon.corners {
     turn(corner.point, polygon.end_of(index), point).sign() == corner.onward.at(point).sign()
   } by {
-    edge_bounds_polygon(polygon, index)
     plane.inner_side_is_left(corner.onward, corner.point, polygon.end_of(index), point)
   }
 }

@@ -64,7 +64,6 @@ pub proof fn area_is_positive(polygon: Polygon) {
   claim polygon.measure().top > 0
 
   corners = polygon.corners
-  unfold is_convex(corners)
   if corners.find_where(corner => reaches_inside(corners, corner.onward)) is some(base)
       and corners.find_where(corner => corners[base].onward.at(corner.point) > 0) is some(tip) {
     apex = corners[tip].point

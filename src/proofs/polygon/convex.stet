@@ -121,7 +121,6 @@ proof fn no_line_holds_a_polygon(polygon: Polygon, line: Line, other: Line) {
   claim any corner in polygon.corners { line.at(corner.point) != 0 }
 
   corners = polygon.corners
-  unfold is_convex(corners)
   if corners.find_where(corner => reaches_inside(corners, corner.onward)) is some(base)
       and corners.find_where(corner => corners[base].onward.at(corner.point) > 0) is some(tip) {
     (from, to) = (corners[base].point, polygon.end_of(base))
