@@ -22,11 +22,6 @@ Each holds both for a cell's center and, with `--whole-cell`, for the whole cell
   - A roof that's listed anywhere, whole or in up to 18 triangles, against a whole one that's listed first. With `--whole-cell`, it has to hide the whole light.
   - With `--whole-cell`, such a roof in 32 triangles that are shuffled among the leaves, against those triangles alone.
   - A shape with a few hundred corners along its edges, against its real corners alone.
-- The regions of full light and shadow are sets of samples, and not outlines.
-- No scene is refused for how many blockers or corners it has, though thousands are slow.
-- A scene that's cut off can pass for a whole one.
-- A floor has at most 2,000,000,000 columns and as many rows, so that its samples can be numbered in 64 bits.
-- A render may be black or white in partial shadow, if that's within the rounding or the tolerance: 0/255 agrees with 1/1000. So a shadow that starts that little too early isn't listed, and nor is full light that does.
 - A render is refused if its size isn't the floor's, or if it has data before its P2 or P5, or after its last pixel. A plain (P2) one needn't end with a space or a line break.
 - A raw (P5) render's pixels follow its white level after exactly one space or line break. A comment there is refused, since readers differ on where the pixels would start. A vertical tab doesn't count as a space in any render.
 - A tolerance is a decimal or a ratio from 0 to 1, and is 0 unless it's given. It doesn't add to the allowance for rounding.
